@@ -46,3 +46,12 @@ pub spec fn after_update(state: State, update: Update, tag: Text) -> State {
     }
   }
 }
+
+// Updates of one kind can be combined, except for two amounts whose sum doesn't fit in 64 bits.
+pub spec fn can_combine(first: Update, second: Update) -> Bool {
+  if first is :add(a) and second is :add(b) {
+    Int.min_value() <= a + b <= Int.max_value()
+  } else {
+    first.kind() == second.kind()
+  }
+}

@@ -52,6 +52,60 @@ pub fn Value.apply(edit self, update: Update) {
   }
 }
 
+// Makes this update do the work of the next one too. Returns false if they have to stay separate.
+pub fn Update.absorb(edit self, next: Update) -> Bool {
+  // The combined update gives the same result as the two in order, whatever lies beneath.
+  claim if result {
+    every beneath: meaning.State, tag: Text {
+      meaning.after_update(beneath, self, tag)
+        == meaning.after_update(meaning.after_update(beneath, old self, tag), next, tag)
+    }
+  }
+
+  claim result == meaning.can_combine(old self, next)
+  claim result or identical(self, old self)
+  claim @kind() == (old self).kind()
+
+  match next {
+    :add(amount) => {
+      :add(total) = edit self else return false
+      total = total.checked_add(amount) else return false
+    }
+    :append(suffix) => {
+      :append(text) = edit self else return false
+      text.add(suffix)
+    }
+    :retag(changes) => {
+      :retag(earlier) = edit self else return false
+      overrule(edit earlier, changes)
+    }
+    :push(items, next_limit) => {
+      :push(earlier, limit) = edit self else return false
+      limit = combined_limit(limit, items.size, next_limit)
+      push(edit earlier, items, limit)
+    }
+  }
+
+  true
+}
+
+// A larger limit can't bring back what a smaller one has dropped. So after a push with a limit of
+// 2, and then one more item with a limit of 10, the list has at most 3 items.
+fn combined_limit(limit: Limit, next_count: Size, next_limit: Limit) -> Limit {
+  claim result == min(limit + next_count, next_limit)
+
+  if limit >= next_limit - next_count { next_limit } else { limit + next_count }
+}
+
+// A removal is kept even if it cancels an addition, since the set beneath may have that tag too.
+fn overrule(edit earlier: Map<Text, Bool>, later: Map<Text, Bool>) {
+  claim every tag: Text {
+    earlier.get(tag) == (later.get(tag) else (old earlier).get(tag))
+  }
+
+  for tag, is_member in later { earlier[tag] = is_member }
+}
+
 fn retag(edit tags: Set<Text>, changes: Map<Text, Bool>) {
   claim every tag: Text { tags.has(tag) == (changes.get(tag) else (old tags).has(tag)) }
 

@@ -30,3 +30,28 @@ test "an update of another kind has no effect" (update: Update, kind: Kind) {
     expect applied(Value.empty(kind), update) == Value.empty(kind)
   }
 }
+
+fn combined(take first: Update, second: Update) -> Update? {
+  var both = first
+  if both.absorb(second) { both } else { none }
+}
+
+fn retagging(tag: Text, is_member: Bool) -> Update { :retag(Map.of_pairs([(tag, is_member)])) }
+
+test combined {
+  :add(5), :add(-7)                           => :add(-2)
+  :add(Int.max_value()), :add(1)              => none
+  :add(Int.min_value()), :add(-1)             => none
+  :add(5), :append("a")                       => none
+  :append("a"), :append("b")                  => :append("ab")
+  retagging("a", true), retagging("a", false) => retagging("a", false)
+}
+
+test "a combined push doesn't keep what the first one would have dropped" {
+  expect combined(:push(items(["a"]), 2), :push(items(["b"]), 10)) == :push(items(["a", "b"]), 3)
+  expect combined(:push(items(["a"]), 10), :push(items(["b"]), 1)) == :push(items(["b"]), 1)
+
+  most = Int.max_value()
+  expect combined(:push(items(["a"]), most), :push(items(["b"]), most))
+    == :push(items(["a", "b"]), most)
+}
