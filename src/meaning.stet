@@ -2,6 +2,7 @@
 //
 // A set is described one tag at a time: each function takes a `tag`, and says whether the set has
 // it. Claims are made for every tag, so they cover the whole set, whatever order it's kept in.
+import ./chains { Chain }
 import ./values { Update, Value }
 
 // What a key holds. Numbers and lists have no limit here.
@@ -14,6 +15,10 @@ pub spec fn of(value: Value, tag: Text) -> State {
     :tags(tags) => :tags(tags.has(tag))
     :list(list) => :list(list.items())
   }
+}
+
+pub spec fn of_optional(value: Value?, tag: Text) -> State {
+  if value is some(present) { of(present, tag) } else { :missing }
 }
 
 // The last `limit` items, or all of them if there are fewer.
@@ -45,6 +50,26 @@ pub spec fn after_update(state: State, update: Update, tag: Text) -> State {
       else => state
     }
   }
+}
+
+// Applies the updates one by one.
+pub spec fn after_updates(state: State, updates: [Update], tag: Text) -> State {
+  last = updates.last() else return state
+  after_update(after_updates(state, updates[..updates.size - 1], tag), last, tag)
+}
+
+pub spec fn after_chain(state: State, chain: Chain, tag: Text) -> State {
+  match chain {
+    :put(value) => of(value, tag)
+    :delete => :missing
+    :updates(updates) => after_updates(state, updates, tag)
+  }
+}
+
+// Applies the chains one by one.
+pub spec fn after_chains(state: State, chains: [Chain], tag: Text) -> State {
+  last = chains.last() else return state
+  after_chain(after_chains(state, chains[..chains.size - 1], tag), last, tag)
 }
 
 // Updates of one kind can be combined, except for two amounts whose sum doesn't fit in 64 bits.

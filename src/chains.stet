@@ -1,0 +1,111 @@
+// A chain is what a stretch of writes did to one key. Reads and merges both fold chains here.
+part proofs/chains
+
+import ./meaning
+import ./values { Update, Value }
+
+// After a put or a delete, nothing older matters. Updates, oldest first, still need what's beneath.
+pub type Chain = put(Value) | delete | updates(List<Update>)
+
+pub fn Chain.hides_older(self) -> Bool {
+  claim if result {
+    every a: meaning.State, b: meaning.State, tag: Text {
+      meaning.after_chain(a, self, tag) == meaning.after_chain(b, self, tag)
+    }
+  }
+
+  self is not :updates(_)
+}
+
+// Folds a key's chains, oldest first, into one.
+pub fn fold(take chains: List<Chain>) -> Chain {
+  // The shortened chain gives the same result as the originals in order, whatever lies beneath.
+  claim every beneath: meaning.State, tag: Text {
+    meaning.after_chain(beneath, result, tag) == meaning.after_chains(beneath, old chains, tag)
+  }
+
+  var folded = Chain.updates([])
+  for at, chain in take chains {
+    invariant every beneath: meaning.State, tag: Text {
+      meaning.after_chain(beneath, folded, tag)
+        == meaning.after_chains(beneath, (old chains)[..at], tag)
+    }
+
+    folded.extend(chain)
+  }
+
+  folded
+}
+
+// The key's value, if nothing lies beneath this chain.
+pub fn Chain.into_value(take self) -> Value? {
+  claim every tag: Text {
+    meaning.of_optional(result, tag) == meaning.after_chain(:missing, old self, tag)
+  }
+
+  var whole = Chain.delete
+  whole.extend(self)
+  match take whole {
+    :put(value) => value
+    :delete => none
+    :updates(_) => panic("a chain that starts with a delete has no pending updates")
+  }
+}
+
+// Adds a newer chain to the end of this one, and shortens the result.
+pub fn Chain.extend(edit self, take newer: Chain) {
+  claim every beneath: meaning.State, tag: Text {
+    meaning.after_chain(beneath, self, tag)
+      == meaning.after_chain(meaning.after_chain(beneath, old self, tag), old newer, tag)
+  }
+
+  if newer is :updates(updates) {
+    for at, update in updates {
+      invariant every beneath: meaning.State, tag: Text {
+        meaning.after_chain(beneath, self, tag)
+          == meaning.after_updates(meaning.after_chain(beneath, old self, tag), updates[..at], tag)
+      }
+
+      @add(update)
+    }
+  } else {
+    self = newer
+  }
+}
+
+fn Chain.add(edit self, update: Update) {
+  claim every beneath: meaning.State, tag: Text {
+    meaning.after_chain(beneath, self, tag)
+      == meaning.after_update(meaning.after_chain(beneath, old self, tag), update, tag)
+  }
+
+  if self is :delete { self = :put(Value.empty(update.kind())) }
+  if edit self is :put(value) { value.apply(update) }
+  if edit self is :updates(pending) { add_pending(edit pending, update) }
+}
+
+// An update joins the last one of its kind, even past updates of other kinds. That's safe because
+// the key has a value by then, and only one kind has any effect on it. We can't tell which kind
+// that is, so none of them can be dropped.
+fn add_pending(edit pending: List<Update>, update: Update) {
+  claim every beneath: meaning.State, tag: Text {
+    meaning.after_updates(beneath, pending, tag)
+      == meaning.after_update(meaning.after_updates(beneath, old pending, tag), update, tag)
+  }
+
+  kind = update.kind()
+  if pending.find_last_where(earlier => earlier.kind() == kind) is some(at) {
+    if pending[at].absorb(update) {
+      prove every beneath: meaning.State, tag: Text {
+        meaning.after_updates(beneath, pending, tag)
+          == meaning.after_update(meaning.after_updates(beneath, old pending, tag), update, tag)
+      } by {
+        joins_earlier(beneath, old pending, pending, at, update, tag)
+      }
+
+      return
+    }
+  }
+
+  pending.push(update)
+}
