@@ -7,6 +7,8 @@ import ./values { Update, Value }
 // After a put or a delete, nothing older matters. Updates, oldest first, still need what's beneath.
 pub type Chain = put(Value) | delete | updates(List<Update>)
 
+pub data Entry { key: Text, chain: Chain }
+
 pub fn Chain.hides_older(self) -> Bool {
   claim if result {
     every a: meaning.State, b: meaning.State, tag: Text {

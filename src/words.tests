@@ -1,0 +1,15 @@
+test split {
+  ""                  => []
+  "  a\tb  "          => ["a", "b"]
+  `"a b" "" "\"\n\\"` => ["a b", "", "\"\n\\"]
+  `é it's a"b`        => ["é", "it's", "a\"b"]
+  `"open`             => none
+  `"a"b`              => none
+  `"\x"`              => none
+  `"a\`               => none
+}
+
+test "any words read back from one line" (words: List<Text>) {
+  expect split(join(words)) == words
+  expect not join(words).has('\n')
+}
