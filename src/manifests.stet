@@ -1,0 +1,66 @@
+// The manifest says which files, and how much of the log, make up the store. Every change ends by
+// renaming a new manifest into place, so whatever else is in the folder doesn't count.
+import bytes { Bytes }
+import crc
+import io
+
+const manifest_name = "manifest"
+const draft_name = "manifest.new"
+
+pub data Manifest {
+  // Once a manifest has named a file, its number is never used again.
+  next_number: Size = 2,
+  log: LogExtent = LogExtent { number: 1 },
+}
+
+pub Manifest is Bytes { is_saved = true }
+
+// The part of a log that has been committed. Anything past `size` is from an unfinished write.
+pub data LogExtent { number: Size, size: Size = 0, checksum: u32 = 0 }
+
+pub data NoStore {}
+pub data Damaged { name: Text }
+
+// The disk failed just as a change was being committed, so it may or may not have been kept.
+pub data Uncertain { cause: io.Error }
+
+pub fn load(folder: Path) -> Manifest {
+  saved = io.read("{folder}/{manifest_name}") catch io.Error { reason: :missing, .. } {
+    fail NoStore {}
+  }
+
+  decode(saved) else fail Damaged { name: manifest_name }
+}
+
+// The caller has to hold the folder's lock, and to have synced the files that the manifest names.
+pub fn commit(folder: Path, manifest: Manifest) {
+  path: Path = "{folder}/{manifest_name}"
+  draft: Path = "{folder}/{draft_name}"
+  io.remove(draft, durable: false)
+  io.stage(path, encode(manifest), at: draft, durable: false)
+  io.rename(draft, path) catch cause { fail Uncertain { cause } }
+}
+
+// Makes an empty store, unless the folder has one already.
+pub fn create(folder: Path) {
+  io.make_folders(folder)
+  _lock = io.lock("{folder}/")
+  manifest = load(folder) catch NoStore(_) {
+    // These could be someone else's files, or those of a store that has lost its manifest.
+    if io.list_names(folder).any(name => name != draft_name) { fail io.error(folder, :not_empty) }
+    Manifest {}
+  }
+
+  commit(folder, manifest)
+}
+
+fn encode(manifest: Manifest) -> List<u8> {
+  body = bytes.encode(manifest)
+  concat([crc.crc32c(0, body).le_bytes(), body])
+}
+
+fn decode(saved: [u8]) -> Manifest? {
+  checksum = try saved.le32(0)
+  if checksum != crc.crc32c(0, saved[4..]) { return none }
+  bytes.try_decode<Manifest>(saved[4..])
+}
