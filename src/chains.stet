@@ -1,6 +1,7 @@
 // A chain is what a stretch of writes did to one key. Reads and merges both fold chains here.
 part proofs/chains
 
+import bytes { Bytes }
 import ./meaning
 import ./values { Update, Value }
 
@@ -8,6 +9,8 @@ import ./values { Update, Value }
 pub type Chain = put(Value) | delete | updates(List<Update>)
 
 pub data Entry { key: Text, chain: Chain }
+
+pub Entry is Bytes { is_saved = true }
 
 pub fn Chain.hides_older(self) -> Bool {
   claim if result {

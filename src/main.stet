@@ -3,6 +3,9 @@ import cli
 import io
 import system
 import ./manifests { Damaged, NoStore, Uncertain }
+import ./snapshots { Snapshot }
+import ./syntax { Mistake }
+import ./writers
 
 // Keeps counters, texts, tag sets and lists, and updates them without reading them.
 data Options { folder: cli.File, command: Command }
@@ -10,11 +13,20 @@ data Options { folder: cli.File, command: Command }
 Options is cli.Cli { folder as "DIR", command as "COMMAND" }
 
 type Command =
-  | init   // make an empty store
+  | init  // make an empty store
+  | add(key: Text, amount: Text)  // add to a counter
+  | append(key: Text, text: Text)  // add to the end of a text
+  | tag(key: Text, tags: List<Text>)  // add tags to a set
+  | untag(key: Text, tags: List<Text>)  // remove tags from a set
+  | push(key: Text, limit: Text, items: List<Text>)  // add to a list, and keep its last LIMIT items
+  | put(key: Text, kind: Text, contents: List<Text>)  // set a whole counter, text, tags or list
+  | delete(key: Text)  // remove a key
+  | get(key: Text)  // print a key's value
   | files  // list the store's files, oldest first
 
 table Exit    | code: u8 {
   success     | 0
+  no_value    | 1
   bad_request | 2
   failed      | 3
   uncertain   | 4
@@ -23,10 +35,31 @@ table Exit    | code: u8 {
 fn run(folder: Path, command: Command) -> Exit {
   match command {
     :init => manifests.create(folder)
+    :add(key, amount) => write(folder, ["add", key, amount])
+    :append(key, text) => write(folder, ["append", key, text])
+    :tag(key, tags) => write(folder, ["tag", key] + tags)
+    :untag(key, tags) => write(folder, ["untag", key] + tags)
+    :push(key, limit, items) => write(folder, ["push", key, limit] + items)
+    :put(key, kind, contents) => write(folder, ["put", key, kind] + contents)
+    :delete(key) => write(folder, ["delete", key])
+    :get(key) => {
+      value = Snapshot.open(folder).get(exact_text(key)) else return :no_value
+      Console.print(syntax.show_value(value))
+    }
     :files => print_files(folder)
   }
 
   :success
+}
+
+// Arguments come with some bytes escaped, which wouldn't match the same key in bulk input.
+fn exact_text(argument: Str) -> Text {
+  system.raw_name_bytes(argument).into_text() else fail Mistake.not_utf8
+}
+
+fn write(folder: Path, arguments: [Text]) {
+  entry = syntax.parse_operation(arguments.map(argument => exact_text(argument)))
+  writers.change(folder, (edit writer) => writer.write([entry]))
 }
 
 fn print_files(folder: Path) {
@@ -42,6 +75,7 @@ fn main() -> u8 {
   options = cli.read<Options>("foldstore") catch e { return cli.report(e) }
   exit = run(options.folder.path(), options.command) catch failure {
     return match failure {
+      Mistake(mistake) => report(:bad_request, mistake.message)
       NoStore(_) => report(:bad_request, "there's no store in {options.folder.text()}")
       Damaged(damage) => report(:failed, "{damage.name} is damaged or missing")
       io.Error(error) => report(:failed, error.unquoted())

@@ -1,7 +1,21 @@
 // These tests run the real main on a simulated machine.
-import server/scenarios { CommandResult, check_all_or_nothing, run_command, write_file }
+import server/scenarios {
+  CommandResult, check_all_or_nothing, check_concurrent, run_command, write_file,
+}
 
 fn with_machine(scene: fn()) { scenarios.run(main, autostart: false, scene) }
+
+// Runs a scene on a store that these commands have filled.
+fn with_store(commands: [Text], scene: fn()) {
+  with_machine(() => {
+    run_all(["init"] + commands)
+    scene()
+  })
+}
+
+fn run_all(commands: [Text]) {
+  for command in commands { expect output_of(command) == "" }
+}
 
 // Runs a command on the store in db, expects it to succeed, and returns what it printed.
 fn output_of(command: Str) -> Text {
@@ -31,4 +45,47 @@ test "init refuses a folder that has other files" with scenarios {
 
 test "init is all or nothing" with scenarios {
   with_machine(() => check_all_or_nothing("db init", reads: ["db files"]))
+}
+
+test "each kind of value takes its updates" with scenarios {
+  with_store(
+    ["add n 5", "add n -7", "append t a", "append t b", "tag s b a c", "untag s c"],
+    () => {
+      run_all(["push l 3 a b", "push l 3 c d", "put p list x", "push p 9 y"])
+      expect output_of("get n") == "counter -2\n"
+      expect output_of("get t") == "text ab\n"
+      expect output_of("get s") == "tags a b\n"
+      expect output_of("get l") == "list b c d\n"
+      expect output_of("get p") == "list x y\n"
+    },
+  )
+}
+
+test "a key with no value exits with 1" with scenarios {
+  with_store(["add n 5", "delete n"], () => {
+    expect run_command("db get n") == CommandResult { exit_code: 1 }
+    expect run_command("db get other") == CommandResult { exit_code: 1 }
+  })
+}
+
+test "a bad write is refused" with scenarios {
+  with_store([], () => {
+    expect run_command("db add n x") == refusal(2, "expected a whole number that fits in 64 bits")
+    expect run_command("elsewhere add n 1") == refusal(2, "there's no store in elsewhere")
+    expect output_of("files") == "log 1: 0 bytes\n"
+  })
+}
+
+test "init leaves an existing store as it is" with scenarios {
+  with_store(["add n 5", "init"], () => { expect output_of("get n") == "counter 5\n" })
+}
+
+test "an interrupted write counts once or not at all" with scenarios {
+  with_store(["add n 1"], () => check_all_or_nothing("db add n 10", reads: ["db get n"]))
+}
+
+test "writes at the same time are both kept" with scenarios {
+  with_store(["append t a"], () => {
+    check_concurrent("db append t b", "db append t c", reads: ["db get t"])
+  })
 }

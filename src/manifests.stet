@@ -18,6 +18,8 @@ pub Manifest is Bytes { is_saved = true }
 // The part of a log that has been committed. Anything past `size` is from an unfinished write.
 pub data LogExtent { number: Size, size: Size = 0, checksum: u32 = 0 }
 
+pub fn LogExtent.name(self) -> Text { "{@number.zero_pad(6)}.log" }
+
 pub data NoStore {}
 pub data Damaged { name: Text }
 

@@ -11,4 +11,16 @@ expect() {
 }
 
 "$PROGRAM" db init
-expect 'log 1: 0 bytes' files
+expect '' add hits 5
+expect '' add hits -2
+expect 'counter 3' get hits
+
+# Words that need quotes, or start with a dash.
+expect '' push 'a key' 2 -- old '-x' 'two words'
+expect 'list -x "two words"' get 'a key'
+
+# An argument that isn't UTF-8 is refused.
+code=0
+"$PROGRAM" db append text "$(printf '\377')" 2> errors || code=$?
+[ "$code" = 2 ]
+grep -q "isn't UTF-8" errors

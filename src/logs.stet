@@ -1,0 +1,41 @@
+// The log holds the newest entries, one after another in the order that they were written. Its size
+// and checksum are in the manifest, so a write never reads it, and a torn end can't pass for data.
+import bytes
+import crc
+import io
+import ./chains { Entry }
+import ./manifests { Damaged, LogExtent }
+
+pub fn encode(entries: [Entry]) -> List<u8> {
+  var encoded = List<u8>()
+  for entry in entries { bytes.encode_to(entry, edit encoded) }
+  encoded
+}
+
+// Returns the longer extent. The entries only count once that's in a committed manifest.
+pub fn append(folder: Path, log: LogExtent, encoded: [u8]) -> LogExtent {
+  var appender = io.open_appender("{folder}/{log.name()}")
+  if appender.size < log.size { fail Damaged { name: log.name() } }
+
+  appender.cut_to(log.size)
+  appender.add(encoded)
+  appender.sync()
+  LogExtent { ..log, size: appender.size, checksum: crc.crc32c(log.checksum, encoded) }
+}
+
+// Returns the entries, oldest first.
+pub fn read(folder: Path, log: LogExtent) -> List<Entry> {
+  if log.size == 0 { return [] }  // The file is made by the first append.
+
+  damaged = Damaged { name: log.name() }
+  file = io.open("{folder}/{log.name()}") catch io.Error { reason: :missing, .. } { fail damaged }
+  encoded = file.read_exact(0, log.size) else fail damaged
+  if crc.crc32c(0, encoded) != log.checksum { fail damaged }
+
+  var entries = List<Entry>(), at = 0
+  while at < encoded.size {
+    entries.push(bytes.try_decode_at<Entry>(encoded, edit at) else fail damaged)
+  }
+
+  entries
+}
