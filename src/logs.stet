@@ -5,6 +5,7 @@ import crc
 import io
 import ./chains { Entry }
 import ./manifests { Damaged, LogExtent }
+import ./records
 
 pub fn encode(entries: [Entry]) -> List<u8> {
   var encoded = List<u8>()
@@ -30,12 +31,5 @@ pub fn read(folder: Path, log: LogExtent) -> List<Entry> {
   damaged = Damaged { name: log.name() }
   file = io.open("{folder}/{log.name()}") catch io.Error { reason: :missing, .. } { fail damaged }
   encoded = file.read_exact(0, log.size) else fail damaged
-  if crc.crc32c(0, encoded) != log.checksum { fail damaged }
-
-  var entries = List<Entry>(), at = 0
-  while at < encoded.size {
-    entries.push(bytes.try_decode_at<Entry>(encoded, edit at) else fail damaged)
-  }
-
-  entries
+  records.decode<Entry>(encoded, log.checksum) else fail damaged
 }

@@ -20,6 +20,13 @@ pub data LogExtent { number: Size, size: Size = 0, checksum: u32 = 0 }
 
 pub fn LogExtent.name(self) -> Text { "{@number.zero_pad(6)}.log" }
 
+pub data TableInfo { number: Size, key_count: Size, root: BlockExtent }
+pub data BlockExtent { offset: Size, size: Size, checksum: u32, height: Size }
+
+pub fn table_name(number: Size) -> Text { "{number.zero_pad(6)}.table" }
+
+pub fn TableInfo.name(self) -> Text { table_name(@number) }
+
 pub data NoStore {}
 pub data Damaged { name: Text }
 

@@ -1,0 +1,137 @@
+// A table is a file of entries in key order, one for each key, which never changes once written.
+//
+// It's a tree of blocks. A block of height 0 holds entries, and a higher one lists the blocks below
+// it. A block's checksum is kept in its parent, and the root's in the manifest.
+import bytes { Bytes }
+import crc
+import io
+import ./chains { Chain, Entry }
+import ./manifests { BlockExtent, Damaged, TableInfo }
+import ./records
+
+const usual_block_size = 8192
+
+data Child { last_key: Text, block: BlockExtent }
+
+Child is Bytes { is_saved = true }
+
+// Writes a table, and keeps only one block of each height in memory.
+pub type Builder {
+  number: Size,
+  file: io.File,
+  block_size: Size,
+  size: Size = 0,
+  key_count: Size = 0,
+  open_blocks: List<OpenBlock> = [],  // by height
+}
+
+type OpenBlock { encoded: List<u8> = [], count: Size = 0, last_key: Text = "" }
+
+pub fn Builder.create(folder: Path, number: Size, block_size: Size = usual_block_size) -> Builder {
+  file = io.create_new("{folder}/{manifests.table_name(number)}", replacing: none)
+  Builder { number, file, block_size }
+}
+
+pub fn Builder.add(edit self, entry: Entry) {
+  require @open_blocks.first() is not some(leaf) or leaf.last_key < entry.key
+
+  @add_item(0, entry.key, bytes.encode(entry))
+  @key_count += 1
+}
+
+// Syncs the file, but not its name. Returns none if it has no entries.
+pub fn Builder.finish(edit self) -> TableInfo? {
+  if @key_count == 0 { return none }
+
+  var height = 0
+  while height + 1 < @open_blocks.size {
+    @end_block(height)
+    height += 1
+  }
+
+  root = @write_block(height)
+  @file.sync()
+  TableInfo { number: @number, key_count: @key_count, root }
+}
+
+fn Builder.add_item(edit self, height: Size, key: Str, item: [u8]) {
+  if height == @open_blocks.size { @open_blocks.push(OpenBlock {}) }
+
+  // A large entry gets a block to itself. A parent needs two children, or the tree would never end.
+  min_count = if height == 0 { 1 } else { 2 }
+  is_full = @open_blocks[height].encoded.size + item.size > @block_size
+  if is_full and @open_blocks[height].count >= min_count { @end_block(height) }
+
+  edit block = @open_blocks[height]
+  block.encoded.extend(item)
+  block.count += 1
+  block.last_key.clear()
+  block.last_key.add(key)
+}
+
+fn Builder.end_block(edit self, height: Size) {
+  block = @write_block(height)
+  child = Child { last_key: replace(edit @open_blocks[height], OpenBlock {}).last_key, block }
+  @add_item(height + 1, child.last_key, bytes.encode(child))
+}
+
+fn Builder.write_block(edit self, height: Size) -> BlockExtent {
+  encoded = @open_blocks[height].encoded
+  block = BlockExtent {
+    offset: @size,
+    size: encoded.size,
+    checksum: crc.crc32c(0, encoded),
+    height,
+  }
+
+  @file.write_at(block.offset, encoded)
+  @size += block.size
+  block
+}
+
+// An open table. It can still be read after a merge has removed its name.
+pub type Table { pub readonly info: TableInfo, file: io.File }
+
+pub fn Table.open(folder: Path, info: TableInfo) -> Table {
+  file = io.open("{folder}/{info.name()}") catch io.Error { reason: :missing, .. } {
+    fail Damaged { name: info.name() }
+  }
+
+  Table { info, file }
+}
+
+pub fn Table.get(self, key: Str) -> Chain? {
+  var cursor = @cursor(key)
+  entry = try cursor.next_entry()
+  if entry.key == key { entry.chain } else { none }
+}
+
+// Goes through the entries in order, from the first whose key is at least `start`.
+pub fn Table.cursor(self, start: Str) -> Cursor {
+  Cursor { source: self, start, blocks: [@info.root], entries: [] }
+}
+
+fn Table.read_block<T: Bytes<bytes.Anywhere> + Owned>(self, block: BlockExtent) -> List<T> {
+  encoded = @file.read_exact(block.offset, block.size) else fail Damaged { name: @info.name() }
+  records.decode<T>(encoded, block.checksum) else fail Damaged { name: @info.name() }
+}
+
+// Both lists are stacks, with what comes next at the end.
+pub type Cursor { source: read Table, start: Text, blocks: List<BlockExtent>, entries: List<Entry> }
+
+pub fn Cursor.next_entry(edit self) -> Entry? {
+  while @entries.is_empty() {
+    block = try @blocks.pop()
+    if block.height == 0 {
+      @entries = @source.read_block<Entry>(block)
+      @entries.retain(entry => entry.key >= @start)
+      @entries.reverse()
+    } else {
+      for child in reverse @source.read_block<Child>(block) {
+        if child.last_key >= @start { @blocks.push(child.block) }
+      }
+    }
+  }
+
+  @entries.pop()
+}

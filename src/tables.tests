@@ -1,0 +1,55 @@
+import system { FakeDisk }
+
+with Fs, Disk, FileInfo, FileControl = FakeDisk.new()
+
+fn entry_for(key: Text) -> Entry { Entry { key, chain: :put(:text(key)) } }
+
+fn build(keys: [Text], block_size: Size) -> TableInfo? {
+  io.make_folders("db")
+  var builder = Builder.create("db", 7, block_size)
+  for key in keys { builder.add(entry_for(key)) }
+  builder.finish()
+}
+
+fn entries_from(info: TableInfo, start: Str) -> List<Entry> {
+  opened = Table.open("db", info)
+  var cursor = opened.cursor(start), entries = List<Entry>()
+  while cursor.next_entry() is some(entry) { entries.push(entry) }
+  entries
+}
+
+test "a table finds what a sorted list does" (keys: Set<Text>, probe: Text, block_size: u8) {
+  sorted = keys.keys().sorted()
+  info = build(sorted, block_size) else {
+    expect keys.is_empty()
+    return
+  }
+
+  expect info.key_count == keys.size
+  for start in sorted + [probe] {
+    expect entries_from(info, start) == sorted.filter(key => key >= start).map(entry_for)
+    expected = if keys.has(start) { some(entry_for(start).chain) } else { none }
+    expect Table.open("db", info).get(start) == expected
+  }
+}
+
+test "a lookup in a tall table reads one block of each height" {
+  info = build(List.filled_by(1000, n => n.zero_pad(4)), 200) else panic("it has entries")
+  opened = Table.open("db", info)
+  reads_before = Disk.read_at.calls.size
+  expect opened.get("0777") == entry_for("0777").chain
+  expect info.root.height >= 2 and Disk.read_at.calls.size - reads_before == info.root.height + 1
+}
+
+test "every changed byte and every cut is noticed" {
+  info = build(["a", "b", "c", "d", "e"], 30) else panic("it has entries")
+  intact = copy Fs.files["db/000007.table"]
+  for at in 0..intact.size {
+    var changed = copy intact
+    changed[at] ^= 1
+    for damaged in [changed, copy intact[..at]] {
+      Fs.files["db/000007.table"] = damaged
+      expect entries_from(info, "") fails Damaged { name: "000007.table" }
+    }
+  }
+}
