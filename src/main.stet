@@ -5,12 +5,18 @@ import system
 import ./manifests { Damaged, NoStore, Uncertain }
 import ./snapshots { Snapshot }
 import ./syntax { Mistake }
-import ./writers
+import ./writers { Settings }
 
 // Keeps counters, texts, tag sets and lists, and updates them without reading them.
-data Options { folder: cli.File, command: Command }
+data Options {
+  folder: cli.File,
+  log_limit: u32 = 262_144,  // flush the log when it would grow past this size
+  command: Command,
+}
 
-Options is cli.Cli { folder as "DIR", command as "COMMAND" }
+Options is cli.Cli {
+  folder as "DIR", log_limit as "--log-limit BYTES", command as "COMMAND"
+}
 
 type Command =
   | init  // make an empty store
@@ -22,6 +28,8 @@ type Command =
   | put(key: Text, kind: Text, contents: List<Text>)  // set a whole counter, text, tags or list
   | delete(key: Text)  // remove a key
   | get(key: Text)  // print a key's value
+  | chain(key: Text)  // print the operations that a read of a key gathers, oldest first
+  | flush  // move the log into a new table
   | files  // list the store's files, oldest first
 
 table Exit    | code: u8 {
@@ -32,20 +40,22 @@ table Exit    | code: u8 {
   uncertain   | 4
 }
 
-fn run(folder: Path, command: Command) -> Exit {
+fn run(folder: Path, settings: Settings, command: Command) -> Exit {
   match command {
     :init => manifests.create(folder)
-    :add(key, amount) => write(folder, ["add", key, amount])
-    :append(key, text) => write(folder, ["append", key, text])
-    :tag(key, tags) => write(folder, ["tag", key] + tags)
-    :untag(key, tags) => write(folder, ["untag", key] + tags)
-    :push(key, limit, items) => write(folder, ["push", key, limit] + items)
-    :put(key, kind, contents) => write(folder, ["put", key, kind] + contents)
-    :delete(key) => write(folder, ["delete", key])
+    :add(key, amount) => write(folder, settings, ["add", key, amount])
+    :append(key, text) => write(folder, settings, ["append", key, text])
+    :tag(key, tags) => write(folder, settings, ["tag", key] + tags)
+    :untag(key, tags) => write(folder, settings, ["untag", key] + tags)
+    :push(key, limit, items) => write(folder, settings, ["push", key, limit] + items)
+    :put(key, kind, contents) => write(folder, settings, ["put", key, kind] + contents)
+    :delete(key) => write(folder, settings, ["delete", key])
     :get(key) => {
       value = Snapshot.open(folder).get(exact_text(key)) else return :no_value
       Console.print(syntax.show_value(value))
     }
+    :chain(key) => print_chain(folder, exact_text(key))
+    :flush => writers.change(folder, settings, (edit writer) => writer.flush())
     :files => print_files(folder)
   }
 
@@ -57,13 +67,25 @@ fn exact_text(argument: Str) -> Text {
   system.raw_name_bytes(argument).into_text() else fail Mistake.not_utf8
 }
 
-fn write(folder: Path, arguments: [Text]) {
+fn write(folder: Path, settings: Settings, arguments: [Text]) {
   entry = syntax.parse_operation(arguments.map(argument => exact_text(argument)))
-  writers.change(folder, (edit writer) => writer.write([entry]))
+  writers.change(folder, settings, (edit writer) => writer.write([entry]))
+}
+
+fn print_chain(folder: Path, key: Str) {
+  for layer in Snapshot.open(folder).layers(key) {
+    file = if layer.table_number is some(number) { "table {number}" } else { "log" }
+    for operation in syntax.show_chain(layer.chain) { Console.print("{file}: {operation}") }
+  }
 }
 
 fn print_files(folder: Path) {
   manifest = manifests.load(folder)
+  for info in manifest.tables {
+    keys = info.key_count.with_noun("key", "keys")
+    Console.print("table {info.number}: {keys}, {info.size().with_noun("byte", "bytes")}")
+  }
+
   Console.print("log {manifest.log.number}: {manifest.log.size.with_noun("byte", "bytes")}")
 }
 
@@ -73,7 +95,8 @@ fn report(exit: Exit, message: Str) -> u8 {
 
 fn main() -> u8 {
   options = cli.read<Options>("foldstore") catch e { return cli.report(e) }
-  exit = run(options.folder.path(), options.command) catch failure {
+  settings = Settings { log_limit: options.log_limit }
+  exit = run(options.folder.path(), settings, options.command) catch failure {
     return match failure {
       Mistake(mistake) => report(:bad_request, mistake.message)
       NoStore(_) => report(:bad_request, "there's no store in {options.folder.text()}")

@@ -1,6 +1,6 @@
 // These tests run the real main on a simulated machine.
 import server/scenarios {
-  CommandResult, check_all_or_nothing, check_concurrent, run_command, write_file,
+  CommandResult, check_all_or_nothing, check_concurrent, read_file_bytes, run_command, write_file,
 }
 
 fn with_machine(scene: fn()) { scenarios.run(main, autostart: false, scene) }
@@ -87,5 +87,38 @@ test "an interrupted write counts once or not at all" with scenarios {
 test "writes at the same time are both kept" with scenarios {
   with_store(["append t a"], () => {
     check_concurrent("db append t b", "db append t c", reads: ["db get t"])
+  })
+}
+
+test "a read gathers operations back to the last full value" with scenarios {
+  with_store(
+    ["add n 1", "flush", "put n counter 100", "flush", "add n 5", "add n 2", "flush"],
+    () => {
+      run_all(["add n -1"])
+      expect output_of("chain n") == "table 4: put counter 100\ntable 6: add 7\nlog: add -1\n"
+      expect output_of("get n") == "counter 106\n"
+    },
+  )
+}
+
+test "a full log is flushed, and then removed" with scenarios {
+  with_store(["add n 1"], () => {
+    expect read_file_bytes("db/000001.log") is not none
+    write_file("db/notes", "mine")
+    run_all(["--log-limit 20 add n 2"])
+    expect output_of("chain n") == "table 2: add 3\n"
+    expect read_file_bytes("db/000001.log") is none and read_file_bytes("db/notes") is not none
+  })
+}
+
+test "an interrupted flush counts each operation once" with scenarios {
+  with_store(["add n 1", "flush", "add n 10"], () => {
+    check_all_or_nothing("db --log-limit 0 add n 100", reads: ["db get n"])
+  })
+}
+
+test "a read during a flush sees each operation once" with scenarios {
+  with_store(["add n 1", "flush", "add n 10"], () => {
+    check_concurrent(each("db get n", "db add n 100"), "db flush", reads: ["db get n"])
   })
 }

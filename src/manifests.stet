@@ -11,14 +11,26 @@ pub data Manifest {
   // Once a manifest has named a file, its number is never used again.
   next_number: Size = 2,
   log: LogExtent = LogExtent { number: 1 },
+  tables: List<TableInfo> = [],  // oldest first
 }
 
 pub Manifest is Bytes { is_saved = true }
 
+pub fn Manifest.take_number(edit self) -> Size {
+  @next_number += 1
+  @next_number - 1
+}
+
+pub fn Manifest.names(self, number: Size) -> Bool {
+  @log.number == number or @tables.any(info => info.number == number)
+}
+
 // The part of a log that has been committed. Anything past `size` is from an unfinished write.
 pub data LogExtent { number: Size, size: Size = 0, checksum: u32 = 0 }
 
-pub fn LogExtent.name(self) -> Text { "{@number.zero_pad(6)}.log" }
+fn log_name(number: Size) -> Text { "{number.zero_pad(6)}.log" }
+
+pub fn LogExtent.name(self) -> Text { log_name(@number) }
 
 pub data TableInfo { number: Size, key_count: Size, root: BlockExtent }
 pub data BlockExtent { offset: Size, size: Size, checksum: u32, height: Size }
@@ -26,6 +38,15 @@ pub data BlockExtent { offset: Size, size: Size, checksum: u32, height: Size }
 pub fn table_name(number: Size) -> Text { "{number.zero_pad(6)}.table" }
 
 pub fn TableInfo.name(self) -> Text { table_name(@number) }
+
+// The root is the last block in the file.
+pub fn TableInfo.size(self) -> Int { @root.offset + @root.size }
+
+// Returns none unless this is the name of a log or a table.
+pub fn file_number(name: Str) -> Size? {
+  number = try Size.of(try name.cut('.').0.to_int())
+  if name == log_name(number) or name == table_name(number) { number } else { none }
+}
 
 pub data NoStore {}
 pub data Damaged { name: Text }

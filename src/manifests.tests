@@ -5,3 +5,11 @@ test "a manifest with a changed byte is refused" (manifest: Manifest, position: 
   saved[position % saved.size] ^= flip
   expect (decode(saved) is none) == (flip != 0)
 }
+
+test file_number {
+  "000012.table"   => 12
+  "1234567.log"    => 1234567
+  "12.table"       => none
+  "000012.table.1" => none
+  "manifest"       => none
+}

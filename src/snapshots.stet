@@ -1,17 +1,54 @@
 // Reading. A reader takes no lock, because the bytes that a manifest names never change.
-import ./chains { Entry }
+import ./chains { Chain, Entry }
 import ./logs
-import ./manifests
+import ./manifests { Damaged, Manifest }
+import ./tables { Table }
 import ./values { Value }
 
 // The store as it was at one moment.
-pub type Snapshot { log: List<Entry> }
+pub type Snapshot { log: List<Entry>, tables: List<Table> }
+
+// The part of a key's history that one file holds. `table_number` is none for the log.
+pub data Layer { table_number: Size?, chain: Chain }
 
 pub fn Snapshot.open(folder: Path) -> Snapshot {
-  manifest = manifests.load(folder)
-  Snapshot { log: logs.read(folder, manifest.log) }
+  var manifest = manifests.load(folder)
+  loop {
+    return open_files(folder, manifest) catch Damaged(damage) {
+      // A file may be missing only because a writer has just replaced it.
+      latest = manifests.load(folder)
+      if latest == manifest { fail damage }
+      manifest = latest
+      continue
+    }
+  }
+}
+
+fn open_files(folder: Path, manifest: Manifest) -> Snapshot {
+  tables = manifest.tables.map(info => Table.open(folder, info))
+  Snapshot { log: logs.read(folder, manifest.log), tables }
 }
 
 pub fn Snapshot.get(self, key: Str) -> Value? {
-  chains.fold(@log.filter(entry => entry.key == key).map(entry => entry.chain)).into_value()
+  chains.fold(@layers(key).map(layer => layer.chain)).into_value()
+}
+
+// Gathers a key's chains from the newest file back to its last full value, and returns them oldest
+// first. Files beneath that value aren't read.
+pub fn Snapshot.layers(self, key: Str) -> List<Layer> {
+  var layers = List<Layer>()
+  logged = @log.filter(entry => entry.key == key).map(entry => entry.chain)
+  if not logged.is_empty() {
+    layers.push(Layer { table_number: none, chain: chains.fold(logged) })
+  }
+
+  for table in reverse @tables {
+    if layers.last() is some(oldest) and oldest.chain.hides_older() { break }
+    if table.get(key) is some(chain) {
+      layers.push(Layer { table_number: table.info.number, chain })
+    }
+  }
+
+  layers.reverse()
+  layers
 }

@@ -1,20 +1,76 @@
 // Every change to a store is made here, by one writer at a time.
+//
+// A change only adds: it makes new files, or writes past the log's committed end. Then it commits a
+// manifest, which switches from the old files to the new ones in one rename. So wherever it's
+// killed, each operation is in exactly one of the files that count.
 import io
+import ./batches { Batch }
 import ./chains { Entry }
 import ./logs
-import ./manifests { Manifest }
+import ./manifests { LogExtent, Manifest }
+import ./tables
 
-// A change in progress. Nobody else sees any of it until `manifest` is committed.
-pub type Writer { folder: Path, manifest: Manifest }
-
-// Waits for other writers, and then makes all of a change or none of it.
-pub fn change<E>(folder: Path, work: fn(edit Writer) fails E) {
-  _lock = io.lock("{folder}/") catch io.Error { reason: :missing, .. } { fail manifests.NoStore {} }
-  var writer = Writer { folder, manifest: manifests.load(folder) }
-  work(edit writer)
-  manifests.commit(folder, writer.manifest)
+pub data Settings {
+  log_limit: Size,  // A write that would make the log larger than this goes to a table with it.
 }
 
-pub fn Writer.write(edit self, entries: [Entry]) {
-  @manifest.log = logs.append(@folder, @manifest.log, logs.encode(entries))
+// A change in progress. Nobody else sees any of it until `manifest` is committed.
+pub type Writer {
+  folder: Path,
+  settings: Settings,
+  manifest: Manifest,
+  first_draft: Size,  // No committed manifest has ever named a file from this number on.
+}
+
+// Waits for other writers, and then makes all of a change or none of it.
+pub fn change<E>(folder: Path, settings: Settings, work: fn(edit Writer) fails E) {
+  _lock = io.lock("{folder}/") catch io.Error { reason: :missing, .. } { fail manifests.NoStore {} }
+  committed = manifests.load(folder)
+  var writer = Writer { folder, settings, manifest: committed, first_draft: committed.next_number }
+
+  // Older files have to wait for our own commit. The last writer may have been killed before its
+  // manifest was durable, and then a power cut would bring back the one that names them.
+  remove_unused(folder, committed, from: writer.first_draft)
+  work(edit writer)
+  manifests.commit(folder, writer.manifest)
+
+  // The change is made, and failing now would invite the caller to make it again.
+  remove_unused(folder, writer.manifest, from: 0) catch e {
+    Log.line("foldstore: couldn't remove unused files, so the next write will: {e}")
+  }
+}
+
+// Removes the store's files from this number on that the manifest doesn't name.
+fn remove_unused(folder: Path, manifest: Manifest, from: Size) {
+  for name in io.list_names(folder) {
+    if manifests.file_number(name) is some(number)
+        and number >= from
+        and not manifest.names(number) {
+      io.remove("{folder}/{name}", durable: false)
+    }
+  }
+}
+
+// Records entries, oldest first.
+pub fn Writer.write(edit self, take entries: List<Entry>) {
+  encoded = logs.encode(entries)
+  if @manifest.log.size + encoded.size <= @settings.log_limit {
+    @manifest.log = logs.append(@folder, @manifest.log, encoded)
+  } else {
+    @flush(entries)
+  }
+}
+
+// Moves the log, followed by any newer entries, into a new table.
+pub fn Writer.flush(edit self, take newer: List<Entry> = []) {
+  if @manifest.log.size == 0 and newer.is_empty() { return }
+
+  var batch = Batch.of(logs.read(@folder, @manifest.log))
+  for entry in take newer { batch.add(entry) }
+
+  var builder = tables.Builder.create(@folder, @manifest.take_number())
+  for entry in batch.into_entries() { builder.add(entry) }
+  if builder.finish() is some(info) { @manifest.tables.push(info) }
+  io.sync(@folder)
+  @manifest.log = LogExtent { number: @manifest.take_number() }
 }
