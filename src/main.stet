@@ -5,6 +5,7 @@ import system
 import ./manifests { Damaged, NoStore, Uncertain }
 import ./snapshots { Snapshot }
 import ./syntax { Mistake }
+import ./words
 import ./writers { Settings }
 
 // Keeps counters, texts, tag sets and lists, and updates them without reading them.
@@ -28,6 +29,7 @@ type Command =
   | put(key: Text, kind: Text, contents: List<Text>)  // set a whole counter, text, tags or list
   | delete(key: Text)  // remove a key
   | get(key: Text)  // print a key's value
+  | scan(prefix: Text?)  // print the keys that start with PREFIX, or all, with their values
   | chain(key: Text)  // print the operations that a read of a key gathers, oldest first
   | flush  // move the log into a new table
   | files  // list the store's files, oldest first
@@ -54,6 +56,7 @@ fn run(folder: Path, settings: Settings, command: Command) -> Exit {
       value = Snapshot.open(folder).get(exact_text(key)) else return :no_value
       Console.print(syntax.show_value(value))
     }
+    :scan(prefix) => print_values(folder, exact_text(prefix else ""))
     :chain(key) => print_chain(folder, exact_text(key))
     :flush => writers.change(folder, settings, (edit writer) => writer.flush())
     :files => print_files(folder)
@@ -70,6 +73,12 @@ fn exact_text(argument: Str) -> Text {
 fn write(folder: Path, settings: Settings, arguments: [Text]) {
   entry = syntax.parse_operation(arguments.map(argument => exact_text(argument)))
   writers.change(folder, settings, (edit writer) => writer.write([entry]))
+}
+
+fn print_values(folder: Path, prefix: Str) {
+  Snapshot.open(folder).scan(prefix, (key, value) => {
+    Console.print("{words.quote(key)} {syntax.show_value(value)}")
+  })
 }
 
 fn print_chain(folder: Path, key: Str) {

@@ -122,3 +122,13 @@ test "a read during a flush sees each operation once" with scenarios {
     check_concurrent(each("db get n", "db add n 100"), "db flush", reads: ["db get n"])
   })
 }
+
+test "a scan folds every file, in key order, and leaves out deleted keys" with scenarios {
+  with_store(["add b1 1", "add b2 1", "add c 1", "flush", "add a 1", "delete b2", "flush"], () => {
+    run_all(["add b1 2", "tag 'b 3' x", "add ab 1"])
+    expect output_of("scan")
+      == "a counter 1\nab counter 1\n\"b 3\" tags x\nb1 counter 3\nc counter 1\n"
+    expect output_of("scan b") == "\"b 3\" tags x\nb1 counter 3\n"
+    expect output_of("scan d") == ""
+  })
+}

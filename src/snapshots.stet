@@ -1,7 +1,9 @@
 // Reading. A reader takes no lock, because the bytes that a manifest names never change.
+import ./batches { Batch }
 import ./chains { Chain, Entry }
 import ./logs
 import ./manifests { Damaged, Manifest }
+import ./merges { Merger, Source }
 import ./tables { Table }
 import ./values { Value }
 
@@ -51,4 +53,17 @@ pub fn Snapshot.layers(self, key: Str) -> List<Layer> {
 
   layers.reverse()
   layers
+}
+
+// Visits each key that has this prefix and a value, in order.
+pub fn Snapshot.scan<E>(self, prefix: Str, visit: fn(Str, Value) fails E) {
+  logged = Batch.of(@log.filter(entry => entry.key.starts_with(prefix))).into_entries()
+  var sources = List<Source>()
+  for table in @tables { sources.push(:on_disk(table.cursor(prefix))) }
+  sources.push(:in_memory(Deque.of(logged)))
+
+  var merger = Merger.of(sources)
+  while merger.next_entry() is some(entry) and entry.key.starts_with(prefix) {
+    if entry.chain.into_value() is some(value) { visit(entry.key, value) }
+  }
 }
