@@ -57,6 +57,19 @@ pub fn Chain.into_value(take self) -> Value? {
   }
 }
 
+// What a merge writes for a key, if anything. Only a merge that takes in the oldest table knows
+// that nothing lies beneath, so only it can turn updates into a value, or forget a delete.
+pub fn Chain.into_stored(take self, is_oldest: Bool) -> Chain? {
+  claim every beneath: meaning.State, tag: Text {
+    if beneath is :missing or not is_oldest {
+      meaning.after_chain(beneath, old self, tag)
+        == if result is some(stored) { meaning.after_chain(beneath, stored, tag) } else { beneath }
+    }
+  }
+
+  if is_oldest { :put(try @into_value()) } else { self }
+}
+
 // Adds a newer chain to the end of this one, and shortens the result.
 pub fn Chain.extend(edit self, take newer: Chain) {
   claim every beneath: meaning.State, tag: Text {

@@ -32,7 +32,10 @@ type Command =
   | scan(prefix: Text?)  // print the keys that start with PREFIX, or all, with their values
   | chain(key: Text)  // print the operations that a read of a key gathers, oldest first
   | flush  // move the log into a new table
+  | merge(newest: TableCount?)  // merge that many of the newest tables into one, or all of them
   | files  // list the store's files, oldest first
+
+type TableCount = Int where it >= 1, "has to be at least 1"
 
 table Exit    | code: u8 {
   success     | 0
@@ -59,6 +62,9 @@ fn run(folder: Path, settings: Settings, command: Command) -> Exit {
     :scan(prefix) => print_values(folder, exact_text(prefix else ""))
     :chain(key) => print_chain(folder, exact_text(key))
     :flush => writers.change(folder, settings, (edit writer) => writer.flush())
+    :merge(newest) => writers.change(folder, settings, (edit writer) => {
+      writer.merge_newest(newest else Int.max_value())
+    })
     :files => print_files(folder)
   }
 

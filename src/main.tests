@@ -1,6 +1,7 @@
 // These tests run the real main on a simulated machine.
 import server/scenarios {
-  CommandResult, check_all_or_nothing, check_concurrent, read_file_bytes, run_command, write_file,
+  CommandResult, check_all_or_nothing, check_concurrent, main_host, read_file_bytes, remove_file,
+  run_command, write_file,
 }
 
 fn with_machine(scene: fn()) { scenarios.run(main, autostart: false, scene) }
@@ -23,6 +24,8 @@ fn output_of(command: Str) -> Text {
   expect result.exit_code == 0 and result.stderr == ""
   result.stdout
 }
+
+fn stored_names() -> List<Text> { main_host().run_function(() => io.list_names("db")) }
 
 fn refusal(exit_code: Int, message: Str) -> CommandResult {
   CommandResult { exit_code, stderr: "foldstore: {message}\n" }
@@ -130,5 +133,60 @@ test "a scan folds every file, in key order, and leaves out deleted keys" with s
       == "a counter 1\nab counter 1\n\"b 3\" tags x\nb1 counter 3\nc counter 1\n"
     expect output_of("scan b") == "\"b 3\" tags x\nb1 counter 3\n"
     expect output_of("scan d") == ""
+  })
+}
+
+// Three tables, of which only the oldest has full values.
+const three_tables: List<Text> = [
+  "put n counter 100", "put s tags a b", "put l list 1 2 3", "put d text x", "flush",
+  "add n 5", "tag s c", "push l 2 4", "delete d", "flush",
+  "add n -1", "untag s a c", "push l 9 5", "flush",
+]
+
+const three_table_values = "l list 3 4 5\nn counter 104\ns tags b\n"
+
+test "a merge shortens chains without opening the table that has their values" with scenarios {
+  with_store(three_tables, () => {
+    oldest = read_file_bytes("db/000002.table") else panic("it was flushed")
+    remove_file("db/000002.table")
+    run_all(["merge 2"])
+    write_file("db/000002.table", oldest)
+
+    expect output_of("chain n") == "table 2: put counter 100\ntable 8: add 4\n"
+    expect output_of("chain s") == "table 2: put tags a b\ntable 8: untag a c\n"
+    expect output_of("chain l") == "table 2: put list 1 2 3\ntable 8: push 3 4 5\n"
+    expect output_of("chain d") == "table 8: delete\n"
+    expect output_of("scan") == three_table_values
+  })
+}
+
+test "a merge of all tables leaves only values" with scenarios {
+  with_store(three_tables + ["merge"], () => {
+    expect output_of("chain n") == "table 8: put counter 104\n"
+    expect output_of("chain d") == ""
+    expect output_of("scan") == three_table_values
+    expect stored_names() == ["000008.table", "manifest"]
+  })
+}
+
+test "a merge that leaves nothing makes no table" with scenarios {
+  with_store(["merge", "add n 1", "flush", "delete n", "flush", "merge"], () => {
+    expect output_of("files") == "log 5: 0 bytes\n"
+    expect stored_names() == ["manifest"]
+    expect run_command("db merge 0").exit_code == 2
+  })
+}
+
+test "an interrupted merge never applies an increment twice" with scenarios {
+  with_store(three_tables, () => {
+    check_all_or_nothing(each("db merge 2", "db merge"), reads: ["db scan"])
+  })
+}
+
+test "a command during a merge sees each operation once" with scenarios {
+  with_store(three_tables, () => {
+    other = each("db scan", "db add n 1000", "db merge")
+    (first, second) = each((other, "db merge 2"), ("db merge 2", other))
+    check_concurrent(first, second, reads: ["db scan"])
   })
 }

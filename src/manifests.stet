@@ -25,6 +25,15 @@ pub fn Manifest.names(self, number: Size) -> Bool {
   @log.number == number or @tables.any(info => info.number == number)
 }
 
+// Puts a merge's output in place of the tables from `first` on, in the same manifest.
+pub fn Manifest.replace_tables(edit self, first: Size, merged: TableInfo?) {
+  require first <= @tables.size
+  claim @tables == (old @tables)[..first] + if merged is some(info) { [info] } else { [] }
+
+  @tables.truncate(first)
+  if merged is some(info) { @tables.push(info) }
+}
+
 // The part of a log that has been committed. Anything past `size` is from an unfinished write.
 pub data LogExtent { number: Size, size: Size = 0, checksum: u32 = 0 }
 

@@ -17,6 +17,7 @@ Child is Bytes { is_saved = true }
 
 // Writes a table, and keeps only one block of each height in memory.
 pub type Builder {
+  folder: Path,
   number: Size,
   file: io.File,
   block_size: Size,
@@ -29,7 +30,7 @@ type OpenBlock { encoded: List<u8> = [], count: Size = 0, last_key: Text = "" }
 
 pub fn Builder.create(folder: Path, number: Size, block_size: Size = usual_block_size) -> Builder {
   file = io.create_new("{folder}/{manifests.table_name(number)}", replacing: none)
-  Builder { number, file, block_size }
+  Builder { folder, number, file, block_size }
 }
 
 pub fn Builder.add(edit self, entry: Entry) {
@@ -39,7 +40,7 @@ pub fn Builder.add(edit self, entry: Entry) {
   @key_count += 1
 }
 
-// Syncs the file, but not its name. Returns none if it has no entries.
+// Makes the file and its name durable. Returns none if it has no entries.
 pub fn Builder.finish(edit self) -> TableInfo? {
   if @key_count == 0 { return none }
 
@@ -51,6 +52,7 @@ pub fn Builder.finish(edit self) -> TableInfo? {
 
   root = @write_block(height)
   @file.sync()
+  io.sync(@folder)
   TableInfo { number: @number, key_count: @key_count, root }
 }
 

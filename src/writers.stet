@@ -8,7 +8,11 @@ import ./batches { Batch }
 import ./chains { Entry }
 import ./logs
 import ./manifests { LogExtent, Manifest }
-import ./tables
+import ./merges { Merger, Source }
+import ./tables { Table }
+
+// A larger merge is done in rounds, so that it doesn't run out of open files.
+const max_merge_width = 64
 
 pub data Settings {
   log_limit: Size,  // A write that would make the log larger than this goes to a table with it.
@@ -71,6 +75,39 @@ pub fn Writer.flush(edit self, take newer: List<Entry> = []) {
   var builder = tables.Builder.create(@folder, @manifest.take_number())
   for entry in batch.into_entries() { builder.add(entry) }
   if builder.finish() is some(info) { @manifest.tables.push(info) }
-  io.sync(@folder)
   @manifest.log = LogExtent { number: @manifest.take_number() }
+}
+
+// Merges this many of the newest tables into one, or all if there are fewer. It doesn't open the
+// older ones.
+pub fn Writer.merge_newest(edit self, count: Int) {
+  require count >= 1
+
+  if @manifest.tables.is_empty() { return }
+  first = max(@manifest.tables.size - count, 0)
+  while @manifest.tables.size - first > max_merge_width {
+    @merge_from(@manifest.tables.size - max_merge_width)
+  }
+
+  @merge_from(first)
+}
+
+fn Writer.merge_from(edit self, first: Size) {
+  inputs = @manifest.tables[first..].map(info => Table.open(@folder, info))
+  var sources = List<Source>()
+  for input in inputs { sources.push(:on_disk(input.cursor(""))) }
+
+  var merger = Merger.of(sources)
+  var builder = tables.Builder.create(@folder, @manifest.take_number())
+  while merger.next_entry() is some(entry) {
+    Entry { key, chain } = take entry
+    if chain.into_stored(is_oldest: first == 0) is some(stored) {
+      builder.add(Entry { key, chain: stored })
+    }
+  }
+
+  @manifest.replace_tables(first, builder.finish())
+
+  // A long change may merge tables that it made itself, and they needn't wait for the commit.
+  remove_unused(@folder, @manifest, from: @first_draft)
 }
