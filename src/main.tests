@@ -190,3 +190,25 @@ test "a command during a merge sees each operation once" with scenarios {
     check_concurrent(first, second, reads: ["db scan"])
   })
 }
+
+test "writes that overflow the log merge tables as they pile up" with scenarios {
+  with_store(List.filled(30, "--log-limit 0 add n 1"), () => {
+    expect output_of("get n") == "counter 30\n"
+    expect stored_names().size <= 4
+  })
+}
+
+const two_tables_and_a_log: List<Text> = ["add n 1", "flush", "add n 10", "flush", "add n 100"]
+const merging_write = "--log-limit 0 add n 1000"
+
+test "a third table of the same size sets off a merge" with scenarios {
+  with_store(two_tables_and_a_log + [merging_write], () => {
+    expect output_of("chain n") == "table 8: put counter 1111\n"
+  })
+}
+
+test "a write that sets off a merge counts once or not at all" with scenarios {
+  with_store(two_tables_and_a_log, () => {
+    check_all_or_nothing("db {merging_write}", reads: ["db get n"])
+  })
+}

@@ -10,6 +10,7 @@ import ./logs
 import ./manifests { LogExtent, Manifest }
 import ./merges { Merger, Source }
 import ./tables { Table }
+import ./tiers
 
 // A larger merge is done in rounds, so that it doesn't run out of open files.
 const max_merge_width = 64
@@ -55,13 +56,16 @@ fn remove_unused(folder: Path, manifest: Manifest, from: Size) {
   }
 }
 
-// Records entries, oldest first.
+// Records entries, oldest first. If they overflow the log, it also does any merges that are due.
 pub fn Writer.write(edit self, take entries: List<Entry>) {
   encoded = logs.encode(entries)
   if @manifest.log.size + encoded.size <= @settings.log_limit {
     @manifest.log = logs.append(@folder, @manifest.log, encoded)
   } else {
     @flush(entries)
+    while tiers.first_due(@manifest.tables.map(info => info.size())) is some(first) {
+      @merge_newest(@manifest.tables.size - first)
+    }
   }
 }
 

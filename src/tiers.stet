@@ -1,0 +1,42 @@
+// Decides when tables are merged without being asked.
+
+// A table is merged with all the newer ones once they're this many times its size together. So each
+// entry is rewritten a logarithmic number of times, and the number of tables stays logarithmic too.
+const growth = 2
+
+// Takes the tables' sizes, oldest first. Returns the position of the oldest that's due, if any is.
+pub fn first_due(sizes: [Int]) -> Size? {
+  // A merge has at least two inputs, so merging until none is due comes to an end.
+  claim if result is some(first) { first + 2 <= sizes.size }
+
+  for first in 0..sizes.size - 1 {
+    if sizes[first + 1..].sum() >= growth * sizes[first] { return first }
+  }
+
+  none
+}
+
+test first_due {
+  []               => none
+  [0]              => none
+  [10, 10]         => none
+  [10, 10, 10]     => 0
+  [30, 10, 10, 10] => 1
+  [1, 100]         => 0
+}
+
+test "a thousand flushes leave few tables, and rewrite each entry a few times" {
+  var sizes = List<Int>(), rewritten = 0
+  for _ in 0..1000 {
+    sizes.push(1)
+    while first_due(sizes) is some(first) {
+      merged = sizes.split_off(first).sum()
+      sizes.push(merged)
+      rewritten += merged
+    }
+
+    expect sizes.size <= 12
+  }
+
+  expect rewritten <= 6 * 1000
+}
