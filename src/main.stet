@@ -2,6 +2,7 @@
 import cli
 import io
 import system
+import ./loading { BadLine }
 import ./manifests { Damaged, NoStore, Uncertain }
 import ./snapshots { Snapshot }
 import ./syntax { Mistake }
@@ -28,6 +29,7 @@ type Command =
   | push(key: Text, limit: Text, items: List<Text>)  // add to a list, and keep its last LIMIT items
   | put(key: Text, kind: Text, contents: List<Text>)  // set a whole counter, text, tags or list
   | delete(key: Text)  // remove a key
+  | load  // do the writes on standard input, one on each line, all or none
   | get(key: Text)  // print a key's value
   | scan(prefix: Text?)  // print the keys that start with PREFIX, or all, with their values
   | chain(key: Text)  // print the operations that a read of a key gathers, oldest first
@@ -55,6 +57,7 @@ fn run(folder: Path, settings: Settings, command: Command) -> Exit {
     :push(key, limit, items) => write(folder, settings, ["push", key, limit] + items)
     :put(key, kind, contents) => write(folder, settings, ["put", key, kind] + contents)
     :delete(key) => write(folder, settings, ["delete", key])
+    :load => loading.load(folder, settings, io.stdin())
     :get(key) => {
       value = Snapshot.open(folder).get(exact_text(key)) else return :no_value
       Console.print(syntax.show_value(value))
@@ -114,6 +117,7 @@ fn main() -> u8 {
   exit = run(options.folder.path(), settings, options.command) catch failure {
     return match failure {
       Mistake(mistake) => report(:bad_request, mistake.message)
+      BadLine(bad) => report(:bad_request, "line {bad.number}: {bad.mistake.message}")
       NoStore(_) => report(:bad_request, "there's no store in {options.folder.text()}")
       Damaged(damage) => report(:failed, "{damage.name} is damaged or missing")
       io.Error(error) => report(:failed, error.unquoted())

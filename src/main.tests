@@ -212,3 +212,37 @@ test "a write that sets off a merge counts once or not at all" with scenarios {
     check_all_or_nothing("db {merging_write}", reads: ["db get n"])
   })
 }
+
+const bulk_input = "add n 10\n\ntag s \"a b\" c\r\nadd n 100\nuntag s c\npush l 1 x y"
+
+test "a load does each line in order, in one batch or in many" with scenarios {
+  with_store(["add n 1"], () => {
+    limit = each(0, 1, 1000)
+    expect run_command("db --log-limit {limit} load", input: bulk_input) == CommandResult {}
+    expect output_of("scan") == "l list y\nn counter 111\ns tags \"a b\"\n"
+  })
+}
+
+test "a load with a bad line changes nothing" with scenarios {
+  with_store(["add n 1"], () => {
+    limit = each(0, 1, 1000)
+    expect run_command("db --log-limit {limit} load", input: "{bulk_input}\npush l 0 z\n")
+      == refusal(2, "line 7: a list's limit has to be at least 1")
+    expect output_of("scan") == "n counter 1\n"
+    expect stored_names() == ["000001.log", "manifest"]
+  })
+}
+
+test "an interrupted load counts whole or not at all" with scenarios {
+  with_store(["add n 1"], () => {
+    input = "add n 10\nadd m 1\nadd n 100\n"
+    check_all_or_nothing("db --log-limit 0 load", input: input, reads: ["db scan"])
+  })
+}
+
+test "a read during a load sees all of it or none" with scenarios {
+  with_store(["add n 1"], () => {
+    input = "add n 10\nadd m 1\nadd n 100\n"
+    check_concurrent("db --log-limit 0 load", "db scan", reads: ["db scan"], first_input: input)
+  })
+}

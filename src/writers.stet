@@ -36,11 +36,18 @@ pub fn change<E>(folder: Path, settings: Settings, work: fn(edit Writer) fails E
   // Older files have to wait for our own commit. The last writer may have been killed before its
   // manifest was durable, and then a power cut would bring back the one that names them.
   remove_unused(folder, committed, from: writer.first_draft)
-  work(edit writer)
-  manifests.commit(folder, writer.manifest)
+  work(edit writer) catch failure {
+    tidy(folder, committed, from: committed.next_number)
+    fail failure
+  }
 
-  // The change is made, and failing now would invite the caller to make it again.
-  remove_unused(folder, writer.manifest, from: 0) catch e {
+  manifests.commit(folder, writer.manifest)
+  tidy(folder, writer.manifest, from: 0)
+}
+
+// This can't change how a write ends. A failure after a commit would invite a second increment.
+fn tidy(folder: Path, manifest: Manifest, from: Size) {
+  remove_unused(folder, manifest, from) catch e {
     Log.line("foldstore: couldn't remove unused files, so the next write will: {e}")
   }
 }
