@@ -1,8 +1,10 @@
 // These tests run the real main on a simulated machine.
+import tasks
 import server/scenarios {
-  CommandResult, check_all_or_nothing, check_concurrent, main_host, read_file_bytes, remove_file,
-  run_command, write_file,
+  power_loss, CommandResult, check_all_or_nothing, check_concurrent, main_host, read_file_bytes,
+  remove_file, run_command, write_file,
 }
+import ./model { Key, Model, Write }
 
 fn with_machine(scene: fn()) { scenarios.run(main, autostart: false, scene) }
 
@@ -244,5 +246,117 @@ test "a read during a load sees all of it or none" with scenarios {
   with_store(["add n 1"], () => {
     input = "add n 10\nadd m 1\nadd n 100\n"
     check_concurrent("db --log-limit 0 load", "db scan", reads: ["db scan"], first_input: input)
+  })
+}
+
+// Each round does some writes, and then may move them along.
+data Round { writes: Writes, as_load: Bool, log_limit: u8, then: Upkeep }
+type Writes = List<(Key, Write)> where it.size <= 6
+type Rounds = List<Round> where it.size <= 8
+
+table Upkeep  | commands: Str {
+  nothing     | ""
+  flush       | "flush"
+  merge_one   | "flush,merge 1"
+  merge_two   | "flush,merge 2"
+  merge_three | "merge 3"
+  merge_all   | "merge"
+}
+
+test "reads match a plain model, however the files are merged" (rounds: Rounds) with scenarios {
+  with_store([], () => {
+    var plain = Model.new()
+    for round in rounds {
+      commands = round.writes.map(((key, write)) => model.command(key, write))
+      option = "--log-limit {round.log_limit}"
+      if round.as_load {
+        expect run_command("db {option} load", input: commands.join("\n")) == CommandResult {}
+      } else {
+        run_all(commands.map(command => "{option} {command}"))
+      }
+
+      for (key, write) in round.writes { plain.write(key, write) }
+      if round.then is not :nothing {
+        run_all(round.then.commands.split(',').map(word => copy word))
+      }
+
+      expect output_of("scan") == plain.scan()
+      for key in Key.all {
+        expect run_command("db get {key.name}").stdout == plain.get(key)
+      }
+    }
+  })
+}
+
+test "a damaged, cut or missing file is reported" (position: Size, flip: u8) with scenarios {
+  with_store(three_tables + ["add n 1"], () => {
+    name = each("000002.table", "000006.table", "000007.log", "manifest")
+    var contents = read_file_bytes("db/{name}") else panic("the store has this file")
+    at = position % contents.size
+    if flip == 0 { contents.truncate(at) } else { contents[at] ^= flip }
+    write_file("db/{name}", contents)
+
+    expect run_command("db scan") == refusal(3, "{name} is damaged or missing")
+    expect run_command("db get n") == refusal(3, "{name} is damaged or missing")
+
+    // A merge mustn't give the damage a fresh checksum.
+    rewrite = if name.ends_with(".log") { "flush" } else { "merge" }
+    expect run_command("db {rewrite}") == refusal(3, "{name} is damaged or missing")
+
+    if name != "manifest" {
+      remove_file("db/{name}")
+      expect run_command("db scan") == refusal(3, "{name} is damaged or missing")
+    }
+  })
+}
+
+test "a store that has lost its manifest isn't taken for a new one" with scenarios {
+  with_store(["add n 1", "flush"], () => {
+    remove_file("db/manifest")
+    expect run_command("db add n 1") == refusal(2, "there's no store in db")
+    expect run_command("db init") == refusal(3, "db: the folder isn't empty")
+    expect stored_names() == ["000002.table"]
+  })
+}
+
+test "a write doesn't read the log or the tables" with scenarios {
+  with_store(["add n 1", "flush", "add n 10"], () => {
+    table = read_file_bytes("db/000002.table") else panic("it was flushed")
+    log = read_file_bytes("db/000003.log") else panic("it was written")
+    remove_file("db/000002.table")
+    write_file("db/000003.log", List.filled(log.size, u8(0)))
+    run_all(["add n 100"])
+
+    longer = read_file_bytes("db/000003.log") else panic("it was written")
+    write_file("db/000002.table", table)
+    write_file("db/000003.log", concat([log, longer[log.size..]]))
+    expect output_of("get n") == "counter 111\n"
+  })
+}
+
+test "a write isn't acknowledged if the log has been cut" with scenarios {
+  with_store(["add n 1"], () => {
+    write_file("db/000001.log", "")
+    expect run_command("db add n 1") == refusal(3, "000001.log is damaged or missing")
+  })
+}
+
+test "whatever fails, each increment is counted as its exit code says" with scenarios {
+  with_store(two_tables_and_a_log + ["put n counter 0"], () => {
+    // Each command adds to its own decimal digit. They run at the same time as a merge.
+    commands = ["add n 1", "--log-limit 0 add n 10", "add n 100", "merge 2"]
+    codes = simulate(() => tasks.map(commands, command => run_command("db {command}").exit_code))
+    power_loss()
+
+    count = output_of("get n").trim().trim_prefix("counter ").to_int() else panic("it's a number")
+    expect 0 <= count <= 111
+    for place in 0..3 {
+      times = count / 10.pow(place) % 10
+      match codes[place] {
+        0 => expect times == 1
+        2 | 3 => expect times == 0
+        else => expect times <= 1
+      }
+    }
   })
 }
