@@ -21,7 +21,7 @@ pub fn load(folder: Path, settings: Settings, take reader: io.Reader) {
     folder,
     settings,
     (edit writer) => loop {
-      writer.write(replace(edit batch, Batch.of([])).into_entries())
+      writer.write(replace(edit batch, Batch.of([])))
       if input.has_ended { break }
       batch = input.read_batch(batch_bytes)
     },

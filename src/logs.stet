@@ -7,9 +7,14 @@ import ./chains { Entry }
 import ./manifests { Damaged, LogExtent }
 import ./records
 
-pub fn encode(entries: [Entry]) -> List<u8> {
+// Returns none as soon as the entries take more than `room` bytes.
+pub fn encode(entries: [Entry], room: Int) -> List<u8>? {
   var encoded = List<u8>()
-  for entry in entries { bytes.encode_to(entry, edit encoded) }
+  for entry in entries {
+    bytes.encode_to(entry, edit encoded)
+    if encoded.size > room { return none }
+  }
+
   encoded
 }
 

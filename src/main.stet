@@ -2,6 +2,7 @@
 import cli
 import io
 import system
+import ./batches { Batch }
 import ./loading { BadLine }
 import ./manifests { Damaged, NoStore, Uncertain }
 import ./snapshots { Snapshot }
@@ -81,7 +82,7 @@ fn exact_text(argument: Str) -> Text {
 
 fn write(folder: Path, settings: Settings, arguments: [Text]) {
   entry = syntax.parse_operation(arguments.map(argument => exact_text(argument)))
-  writers.change(folder, settings, (edit writer) => writer.write([entry]))
+  writers.change(folder, settings, (edit writer) => writer.write(Batch.of([entry])))
 }
 
 fn print_values(folder: Path, prefix: Str) {

@@ -7,7 +7,7 @@ import io
 import ./batches { Batch }
 import ./chains { Entry }
 import ./logs
-import ./manifests { LogExtent, Manifest }
+import ./manifests { LogExtent, Manifest, TableInfo }
 import ./merges { Merger, Source }
 import ./tables { Table }
 import ./tiers
@@ -63,29 +63,30 @@ fn remove_unused(folder: Path, manifest: Manifest, from: Size) {
   }
 }
 
-// Records entries, oldest first. If they overflow the log, it also does any merges that are due.
-pub fn Writer.write(edit self, take entries: List<Entry>) {
-  encoded = logs.encode(entries)
-  if @manifest.log.size + encoded.size <= @settings.log_limit {
+// Records a batch. If that overflows the log, it also does any merges that are due.
+pub fn Writer.write(edit self, take batch: Batch) {
+  entries = batch.into_entries()
+  if logs.encode(entries, room: @settings.log_limit - @manifest.log.size) is some(encoded) {
     @manifest.log = logs.append(@folder, @manifest.log, encoded)
-  } else {
-    @flush(entries)
-    while tiers.first_due(@manifest.tables.map(info => info.size())) is some(first) {
-      @merge_newest(@manifest.tables.size - first)
-    }
+    return
+  }
+
+  @flush_with(entries)
+  while tiers.first_due(@manifest.tables.map(info => info.size())) is some(first) {
+    @merge_newest(@manifest.tables.size - first)
   }
 }
 
-// Moves the log, followed by any newer entries, into a new table.
-pub fn Writer.flush(edit self, take newer: List<Entry> = []) {
-  if @manifest.log.size == 0 and newer.is_empty() { return }
+// Moves the log into a new table.
+pub fn Writer.flush(edit self) {
+  if @manifest.log.size > 0 { @flush_with([]) }
+}
 
-  var batch = Batch.of(logs.read(@folder, @manifest.log))
-  for entry in take newer { batch.add(entry) }
-
-  var builder = tables.Builder.create(@folder, @manifest.take_number())
-  for entry in batch.into_entries() { builder.add(entry) }
-  if builder.finish() is some(info) { @manifest.tables.push(info) }
+// The newer entries have to be in key order, with one for each key.
+fn Writer.flush_with(edit self, take newer: List<Entry>) {
+  logged = Batch.of(logs.read(@folder, @manifest.log)).into_entries()
+  sources: List<Source> = [:in_memory(Deque.of(logged)), :in_memory(Deque.of(newer))]
+  if @write_table(sources, is_oldest: false) is some(info) { @manifest.tables.push(info) }
   @manifest.log = LogExtent { number: @manifest.take_number() }
 }
 
@@ -108,17 +109,24 @@ fn Writer.merge_from(edit self, first: Size) {
   var sources = List<Source>()
   for input in inputs { sources.push(:on_disk(input.cursor(""))) }
 
+  merged = @write_table(sources, is_oldest: first == 0)
+  @manifest.replace_tables(first, merged)
+
+  // A long change may merge tables that it made itself, and they needn't wait for the commit.
+  remove_unused(@folder, @manifest, from: @first_draft)
+}
+
+// Folds the sources, oldest first, into a new table. Returns none if nothing is left of them.
+fn Writer.write_table(edit self, take sources: List<Source>, is_oldest: Bool) -> TableInfo? {
   var merger = Merger.of(sources)
   var builder = tables.Builder.create(@folder, @manifest.take_number())
   while merger.next_entry() is some(entry) {
     Entry { key, chain } = take entry
-    if chain.into_stored(is_oldest: first == 0) is some(stored) {
-      builder.add(Entry { key, chain: stored })
-    }
+    stored = chain.into_stored(is_oldest) else continue
+
+    // allow(slow-guard): comparing two keys is cheap, and a table out of order would lose entries.
+    builder.add(Entry { key, chain: stored })
   }
 
-  @manifest.replace_tables(first, builder.finish())
-
-  // A long change may merge tables that it made itself, and they needn't wait for the commit.
-  remove_unused(@folder, @manifest, from: @first_draft)
+  builder.finish()
 }
