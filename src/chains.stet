@@ -29,11 +29,23 @@ pub fn fold(take chains: List<Chain>) -> Chain {
     meaning.after_chain(beneath, result, tag) == meaning.after_chains(beneath, old chains, tag)
   }
 
+  // Shortening updates neither loses an increment nor counts one twice, and makes up no value.
+  claim if every chain in old chains { chain is :updates(_) } {
+    result is :updates(_)
+      and meaning.pending_total(result) == (old chains).sum(chain => meaning.pending_total(chain))
+  }
+
   var folded = Chain.updates([])
   for at, chain in take chains {
     invariant every beneath: meaning.State, tag: Text {
       meaning.after_chain(beneath, folded, tag)
         == meaning.after_chains(beneath, (old chains)[..at], tag)
+    }
+
+    invariant if every earlier in (old chains)[..at] { earlier is :updates(_) } {
+      folded is :updates(_)
+        and meaning.pending_total(folded)
+          == (old chains)[..at].sum(earlier => meaning.pending_total(earlier))
     }
 
     folded.extend(chain)
@@ -77,11 +89,20 @@ pub fn Chain.extend(edit self, take newer: Chain) {
       == meaning.after_chain(meaning.after_chain(beneath, old self, tag), old newer, tag)
   }
 
+  claim if old self is :updates(first) and old newer is :updates(second) {
+    self is :updates(both) and meaning.total(both) == meaning.total(first) + meaning.total(second)
+  }
+
   if newer is :updates(updates) {
     for at, update in updates {
       invariant every beneath: meaning.State, tag: Text {
         meaning.after_chain(beneath, self, tag)
           == meaning.after_updates(meaning.after_chain(beneath, old self, tag), updates[..at], tag)
+      }
+
+      invariant if old self is :updates(first) {
+        self is :updates(both)
+          and meaning.total(both) == meaning.total(first) + meaning.total(updates[..at])
       }
 
       @add(update)
@@ -97,6 +118,10 @@ fn Chain.add(edit self, update: Update) {
       == meaning.after_update(meaning.after_chain(beneath, old self, tag), update, tag)
   }
 
+  claim if old self is :updates(before) {
+    self is :updates(now) and meaning.total(now) == meaning.total(before) + meaning.amount(update)
+  }
+
   if self is :delete { self = :put(Value.empty(update.kind())) }
   if edit self is :put(value) { value.apply(update) }
   if edit self is :updates(pending) { add_pending(edit pending, update) }
@@ -110,6 +135,8 @@ fn add_pending(edit pending: List<Update>, update: Update) {
     meaning.after_updates(beneath, pending, tag)
       == meaning.after_update(meaning.after_updates(beneath, old pending, tag), update, tag)
   }
+
+  claim meaning.total(pending) == meaning.total(old pending) + meaning.amount(update)
 
   kind = update.kind()
   if pending.find_last_where(earlier => earlier.kind() == kind) is some(at) {

@@ -80,3 +80,14 @@ pub spec fn can_combine(first: Update, second: Update) -> Bool {
     first.kind() == second.kind()
   }
 }
+
+// The sum of the amounts that are waiting to be added.
+pub spec fn pending_total(chain: Chain) -> Int {
+  if chain is :updates(updates) { total(updates) } else { 0 }
+}
+
+pub spec fn total(updates: [Update]) -> Int { updates.sum(update => amount(update)) }
+
+pub spec fn amount(update: Update) -> Int {
+  if update is :add(number) { number } else { 0 }
+}

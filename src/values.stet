@@ -44,6 +44,11 @@ pub fn Value.apply(edit self, update: Update) {
     meaning.of(self, tag) == meaning.after_update(meaning.of(old self, tag), update, tag)
   }
 
+  // A push never leaves a list over its limit, and never drops the item that was pushed last.
+  claim if update is :push(items, limit) and self is :list(list) {
+    list.size <= limit and (items.is_empty() or list.items().last() == items.items().last())
+  }
+
   match update {
     :add(amount) => if edit self is :counter(count) { count += amount }
     :append(suffix) => if edit self is :text(text) { text.add(suffix) }
@@ -60,6 +65,10 @@ pub fn Update.absorb(edit self, next: Update) -> Bool {
       meaning.after_update(beneath, self, tag)
         == meaning.after_update(meaning.after_update(beneath, old self, tag), next, tag)
     }
+  }
+
+  claim if result {
+    meaning.amount(self) == meaning.amount(old self) + meaning.amount(next)
   }
 
   claim result == meaning.can_combine(old self, next)
