@@ -1,0 +1,61 @@
+#!/bin/sh
+# Runs a large load, very large values and many tables through the built program.
+set -eu
+export LC_ALL=C
+
+# Two million operations on 300,000 keys, compared with what awk gets by reading before each write.
+awk 'BEGIN {
+  srand(1)
+  for (i = 0; i < 2000000; i++) {
+    k = int(rand() * 100000); n = int(rand() * 100); choice = int(rand() * 20)
+    if (choice == 0) {
+      print "delete hits:" k; delete hits[k]
+    } else if (choice < 10) {
+      print "add hits:" k, n - 50; hits[k] += n - 50
+    } else if (choice < 15) {
+      print (n < 60 ? "tag" : "untag"), "tags:" k, n % 3; tagged[k]; has[k, n % 3] = n < 60
+    } else {
+      limit = 1 + n % 4
+      print "push recent:" k, limit, i
+      count = split(recent[k] " " i, items, " "); recent[k] = ""
+      for (at = count > limit ? count - limit + 1 : 1; at <= count; at++)
+        recent[k] = recent[k] " " items[at]
+    }
+  }
+
+  for (k in hits) print "hits:" k, "counter", hits[k] > "unsorted"
+  for (k in recent) print "recent:" k, "list" recent[k] > "unsorted"
+  for (k in tagged) {
+    line = "tags:" k " tags"
+    for (tag = 0; tag < 3; tag++) if (has[k, tag]) line = line " " tag
+    print line > "unsorted"
+  }
+}' > operations
+sort unsorted > expected
+
+"$PROGRAM" mixed init
+"$PROGRAM" mixed load < operations
+"$PROGRAM" mixed scan | cmp - expected
+for count in 2 1000; do
+  "$PROGRAM" mixed merge $count
+  "$PROGRAM" mixed scan | cmp - expected
+done
+
+# One set and one list, each of half a million items.
+"$PROGRAM" hot init
+seq 600000 | awk '{ print "tag set", $1; print "push list 500000", $1 }' | "$PROGRAM" hot load
+seq 100000 | awk '{ print "untag set", $1 }' | "$PROGRAM" hot load
+seq 100001 600000 > expected
+for key in set list; do
+  "$PROGRAM" hot get $key | tr ' ' '\n' | tail -n +2 | cmp - expected
+done
+
+# More tables than one round of a merge takes.
+"$PROGRAM" wide init
+for n in $(seq 140); do
+  "$PROGRAM" wide push list 1000 "$n"
+  "$PROGRAM" wide flush
+done
+"$PROGRAM" wide merge
+[ "$("$PROGRAM" wide get list)" = "list $(seq -s ' ' 140)" ]
+[ "$("$PROGRAM" wide files | grep -c table)" = 1 ]
