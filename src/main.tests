@@ -360,3 +360,16 @@ test "whatever fails, each increment is counted as its exit code says" with scen
     }
   })
 }
+
+// Until a writer has committed, it can't know that the manifest which dropped a file is durable.
+test "a killed writer's drafts go at once, but replaced files wait for a commit" with scenarios {
+  with_store(["add n 1", "flush"], () => {
+    write_file("db/000001.log", "replaced")
+    write_file("db/000004.table", "draft")
+    expect run_command("db --log-limit 0 load", input: "add n 1\nbad\n").exit_code == 2
+    expect stored_names() == ["000001.log", "000002.table", "manifest"]
+
+    run_all(["add n 1"])
+    expect stored_names() == ["000002.table", "000003.log", "manifest"]
+  })
+}
