@@ -25,9 +25,9 @@ type Command =
   | init  // make an empty store
   | add(key: Text, amount: Text)  // add to a counter
   | append(key: Text, text: Text)  // add to the end of a text
-  | tag(key: Text, tags: List<Text>)  // add tags to a set
-  | untag(key: Text, tags: List<Text>)  // remove tags from a set
-  | push(key: Text, limit: Text, items: List<Text>)  // add to a list, and keep its last LIMIT items
+  | tag(key: Text, tags: OneOrMore)  // add tags to a set
+  | untag(key: Text, tags: OneOrMore)  // remove tags from a set
+  | push(key: Text, limit: Text, items: OneOrMore)  // add to a list, and keep its last LIMIT items
   | put(key: Text, kind: Text, contents: List<Text>)  // set a whole counter, text, tags or list
   | delete(key: Text)  // remove a key
   | load  // do the writes on standard input, one on each line, all or none
@@ -38,6 +38,7 @@ type Command =
   | merge(newest: TableCount?)  // merge that many of the newest tables into one, or all of them
   | files  // list the store's files, oldest first
 
+type OneOrMore = List<Text> where it.size > 0
 type TableCount = Int where it >= 1, "has to be at least 1"
 
 table Exit    | code: u8 {
