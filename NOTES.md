@@ -15,3 +15,20 @@
 4. A write that was acknowledged is kept. One that was interrupted is kept whole or not at all.
 5. Commands that run at the same time don't lose each other's writes, or see half of one.
 6. A damaged file is reported. It never gives me a wrong value.
+
+## Other rules that a user would notice
+- Keys, texts, tags and items are UTF-8, may be empty, and have no size limit. Keys and tags are
+  printed in byte order, and lists oldest first.
+- An amount, and a counter that's given to `put`, has to fit in 64 bits. Only their sum can be larger.
+- A list's limit belongs to each push, and isn't remembered. A limit of 0 is refused, since someone
+  who took it for "no limit" would lose the list.
+- `untag` on a missing key leaves an empty set.
+- Writers take turns, and wait as long as it takes, even for a merge or a long `load`. Readers never
+  wait, and see the store as it was at one moment.
+- `load` skips blank lines, and shows nothing to readers until its input ends. It can't tell an input
+  that was cut short from one that's complete.
+- A merge that a write sets off is part of that write. If it fails, the write fails and changes nothing.
+  `flush` never sets one off.
+- Damage is reported by the command that reads it, and nothing repairs it. A `scan` may have printed
+  some right lines before it stops.
+- `init` on an existing store changes nothing. No other command creates a store.
