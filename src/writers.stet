@@ -30,8 +30,8 @@ pub type Writer {
 // Waits for other writers, and then makes all of a change or none of it.
 pub fn change<E>(folder: Path, settings: Settings, work: fn(edit Writer) fails E) {
   // A change is committed at most once, and succeeds exactly when that commit does.
-  claim manifests.commit.calls.size <= 1 except [work]
-  claim succeeds == (manifests.commit returned _) except [work]
+  claim manifests.commit.calls.size <= 1
+  claim succeeds == (manifests.commit returned _)
 
   _lock = io.lock("{folder}/") catch io.Error { reason: :missing, .. } { fail manifests.NoStore {} }
   committed = manifests.load(folder)
