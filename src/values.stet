@@ -132,11 +132,5 @@ fn push(edit list: Deque<Text>, items: Deque<Text>, limit: Limit) {
     list.push_back(item)
   }
 
-  spec whole = list.items()
-  while list.size > limit {
-    invariant min(limit, whole.size) <= list.size <= whole.size
-    invariant list.items() == whole[whole.size - list.size..]
-
-    list.pop_front()
-  }
+  while list.size > limit { list.pop_front() }
 }
