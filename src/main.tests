@@ -373,3 +373,10 @@ test "a killed writer's drafts go at once, but replaced files wait for a commit"
     expect stored_names() == ["000002.table", "000003.log", "manifest"]
   })
 }
+
+test "files lists the tables, oldest first, and then the log" with scenarios {
+  with_store(["add a 1", "add b 1", "flush", "add a 1", "flush", "add a 1"], () => {
+    expect output_of("files")
+      == "table 2: 2 keys, 30 bytes\ntable 4: 1 key, 15 bytes\nlog 5: 15 bytes\n"
+  })
+}
