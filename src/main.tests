@@ -263,11 +263,24 @@ table Upkeep  | commands: Str {
   merge_all   | "merge"
 }
 
+fn expect_reads_to_match(plain: Model) {
+  expect output_of("scan") == plain.scan()
+  expect output_of("scan a") == plain.scan("a")
+  for key in Key.all {
+    value = plain.get(key)
+    expect run_command("db get {key.typed}")
+      == CommandResult { exit_code: if value == "" { 1 } else { 0 }, stdout: value }
+  }
+}
+
 test "reads match a plain model, however the files are merged" (rounds: Rounds) with scenarios {
+  // With two keys the chains get long, and with all of them the files have different keys.
+  key_count = each(2, Key.all.size)
   with_store([], () => {
     var plain = Model.new()
     for round in rounds {
-      commands = round.writes.map(((key, write)) => model.command(key, write))
+      writes = round.writes.map(((key, write)) => (Key.all[Int(key) % key_count], write))
+      commands = writes.map(((key, write)) => model.command(key, write))
       option = "--log-limit {round.log_limit}"
       if round.as_load {
         expect run_command("db {option} load", input: commands.join("\n")) == CommandResult {}
@@ -275,15 +288,12 @@ test "reads match a plain model, however the files are merged" (rounds: Rounds) 
         run_all(commands.map(command => "{option} {command}"))
       }
 
-      for (key, write) in round.writes { plain.write(key, write) }
+      for (key, write) in writes { plain.write(key, write) }
       if round.then is not :nothing {
         run_all(round.then.commands.split(',').map(word => copy word))
       }
 
-      expect output_of("scan") == plain.scan()
-      for key in Key.all {
-        expect run_command("db get {key.name}").stdout == plain.get(key)
-      }
+      expect_reads_to_match(plain)
     }
   })
 }

@@ -1,33 +1,50 @@
 // A plain model of the store, which reads each value and changes it at once. It's written from the
 // README, and calls none of the program's code.
-pub type Key = a | b
-pub type Word = x | y | z
-pub type Limit = Int where 1 <= it <= 4
+
+// Both tables are in byte order. `typed` is how a word is written, in input and in output.
+pub table Key | text: Str | typed: Str {
+  empty       | ""        | `""`
+  a           | "a"       | "a"
+  spaced      | "a c"     | `"a c"`
+  ab          | "ab"      | "ab"
+  b           | "b"       | "b"
+  accented    | "é"       | "é"
+}
+
+pub table Word | text: Str | typed: Str {
+  empty        | ""        | `""`
+  x            | "x"       | "x"
+  y            | "y"       | "y"
+  spaced       | "y z"     | `"y z"`
+}
+
+pub type Words = List<Word> where it.size <= 3
+pub type Limit = Int where 1 <= it <= 6
 
 pub type Write =
   | add(Int)
   | append(Word)
-  | tag(Word)
-  | untag(Word)
-  | push(Limit, Word)
+  | tag(Word, Words)
+  | untag(Word, Words)
+  | push(Limit, Word, Words)
   | put_counter(Int)
   | put_text(Word)
-  | put_tags(Word)
-  | put_list(Word, Word)
+  | put_tags(Words)
+  | put_list(Words)
   | delete
 
 pub fn command(key: Key, write: Write) -> Text {
   match write {
-    :add(amount) => "add {key.name} {amount}"
-    :append(word) => "append {key.name} {word.name}"
-    :tag(word) => "tag {key.name} {word.name}"
-    :untag(word) => "untag {key.name} {word.name}"
-    :push(limit, word) => "push {key.name} {limit} {word.name}"
-    :put_counter(count) => "put {key.name} counter {count}"
-    :put_text(word) => "put {key.name} text {word.name}"
-    :put_tags(word) => "put {key.name} tags {word.name}"
-    :put_list(first, second) => "put {key.name} list {first.name} {second.name}"
-    :delete => "delete {key.name}"
+    :add(amount) => "add {key.typed} {amount}"
+    :append(word) => "append {key.typed} {word.typed}"
+    :tag(first, more) => "tag {key.typed} {first.typed}{spaced(more)}"
+    :untag(first, more) => "untag {key.typed} {first.typed}{spaced(more)}"
+    :push(limit, first, more) => "push {key.typed} {limit} {first.typed}{spaced(more)}"
+    :put_counter(count) => "put {key.typed} counter {count}"
+    :put_text(word) => "put {key.typed} text {word.typed}"
+    :put_tags(words) => "put {key.typed} tags{spaced(words)}"
+    :put_list(words) => "put {key.typed} list{spaced(words)}"
+    :delete => "delete {key.typed}"
   }
 }
 
@@ -41,18 +58,20 @@ pub fn Model.write(edit self, key: Key, write: Write) {
   @held[Int(key)] = match (write, @held[Int(key)]) {
     (:add(amount), :nothing) => :counter(amount)
     (:add(amount), :counter(count)) => :counter(count + amount)
-    (:append(word), :nothing) => :text(word.name)
-    (:append(word), :text(text)) => :text("{text}{word.name}")
-    (:tag(word), :nothing) => :tags([word])
-    (:tag(word), :tags(tags)) => :tags(tags + [word])
-    (:untag(_), :nothing) => :tags([])
-    (:untag(word), :tags(tags)) => :tags(tags.filter(other => other != word))
-    (:push(_, word), :nothing) => :list([word])
-    (:push(limit, word), :list(items)) => :list(copy (items + [word]).last_items(limit))
+    (:append(word), :nothing) => :text(word.text)
+    (:append(word), :text(text)) => :text("{text}{word.text}")
+    (:tag(first, more), :nothing) => :tags([first] + more)
+    (:tag(first, more), :tags(tags)) => :tags(tags + [first] + more)
+    (:untag(_, _), :nothing) => :tags([])
+    (:untag(first, more), :tags(tags)) =>
+      :tags(tags.filter(tag => tag != first and not more.has(tag)))
+    (:push(limit, first, more), :nothing) => :list(copy ([first] + more).last_items(limit))
+    (:push(limit, first, more), :list(items)) =>
+      :list(copy (items + [first] + more).last_items(limit))
     (:put_counter(count), _) => :counter(count)
-    (:put_text(word), _) => :text(word.name)
-    (:put_tags(word), _) => :tags([word])
-    (:put_list(first, second), _) => :list([first, second])
+    (:put_text(word), _) => :text(word.text)
+    (:put_tags(words), _) => :tags(words)
+    (:put_list(words), _) => :list(words)
     (:delete, _) => :nothing
     (_, other_kind) => other_kind
   }
@@ -63,15 +82,16 @@ pub fn Model.get(self, key: Key) -> Text {
   match @held[Int(key)] {
     :nothing => ""
     :counter(count) => "counter {count}\n"
-    :text(text) => "text {text}\n"
+    :text(text) => if text == "" or text.has(' ') { "text \"{text}\"\n" } else { "text {text}\n" }
     :tags(tags) => "tags{spaced(Word.all.filter(word => tags.has(word)))}\n"
     :list(items) => "list{spaced(items)}\n"
   }
 }
 
 // What `scan` prints.
-pub fn Model.scan(self) -> Text {
-  Key.all.filter(key => @get(key) != "").map(key => "{key.name} {@get(key)}").join("")
+pub fn Model.scan(self, prefix: Str = "") -> Text {
+  keys = Key.all.filter(key => key.text.starts_with(prefix) and @get(key) != "")
+  keys.map(key => "{key.typed} {@get(key)}").join("")
 }
 
-fn spaced(words: [Word]) -> Text { words.map(word => " {word.name}").join("") }
+fn spaced(words: [Word]) -> Text { words.map(word => " {word.typed}").join("") }
