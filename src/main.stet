@@ -8,7 +8,7 @@ import ./manifests { Damaged, NoStore, Uncertain }
 import ./snapshots { Snapshot }
 import ./syntax { Mistake }
 import ./words
-import ./writers { Settings }
+import ./writers { MergeWidth, Settings }
 
 // Keeps counters, texts, tag sets and lists, and updates them without reading them.
 data Options {
@@ -113,9 +113,11 @@ fn report(exit: Exit, message: Str) -> u8 {
   io.report(exit.code, "foldstore: {system.unquoted_line(message)}")
 }
 
-fn main() -> u8 {
+fn main() -> u8 { run_command_line(merge_width: 64) }
+
+fn run_command_line(merge_width: MergeWidth) -> u8 {
   options = cli.read<Options>("foldstore") catch e { return cli.report(e) }
-  settings = Settings { log_limit: options.log_limit }
+  settings = Settings { log_limit: options.log_limit, merge_width }
   exit = run(options.folder.path(), settings, options.command) catch failure {
     return match failure {
       Mistake(mistake) => report(:bad_request, mistake.message)

@@ -1,4 +1,5 @@
 // These tests run the real main on a simulated machine.
+import random
 import tasks
 import server/scenarios {
   power_loss, CommandResult, check_all_or_nothing, check_concurrent, main_host, read_file_bytes,
@@ -295,6 +296,78 @@ test "reads match a plain model, however the files are merged" (rounds: Rounds) 
 
       expect_reads_to_match(plain)
     }
+  })
+}
+
+// Like `with_store`, but a round of a merge takes only three tables.
+fn with_narrow_merges(commands: [Text], scene: fn()) {
+  scenarios.run(narrow_main, autostart: false, () => {
+    run_all(["init"] + commands)
+    scene()
+  })
+}
+
+fn narrow_main() -> u8 { run_command_line(merge_width: 3) }
+
+// These take one, two or three rounds, with or without older tables beneath them.
+test "a merge in rounds matches a plain model, whatever lies beneath" (seed: u64) with scenarios {
+  (beneath, merged) = (each(0, 2), each(3..=6))
+  with_narrow_merges([], () => {
+    var rng = random.new(seed), plain = Model.new()
+    for _ in 0..beneath + merged {
+      writes = List.filled_by(6, _ => model.random_write(edit rng))
+      for (key, write) in writes { plain.write(key, write) }
+      input = writes.map(((key, write)) => model.command(key, write)).join("\n")
+      expect run_command("db load", input: input) == CommandResult {}
+      run_all(["flush"])
+    }
+
+    untouched = copy stored_names()[..beneath]
+    run_all(["merge {merged}"])
+    expect_reads_to_match(plain)
+
+    // Besides those, there's the manifest and at most one table.
+    expect stored_names()[..beneath] == untouched and stored_names().size <= beneath + 2
+  })
+}
+
+// The oldest table has full values. Merging the other four takes two rounds.
+const five_tables: List<Text> = [
+  "put n counter 10000",
+  "put early text x",
+  "put late text x",
+  "put s tags a b",
+  "put l list a b c",
+  "flush",
+  "add n 1",
+  "delete early",
+  "untag s a",
+  "push l 3 d",
+  "flush",
+  "add n 10",
+  "flush",
+  "add n 100",
+  "flush",
+  "add n 1000",
+  "delete late",
+  "tag s c",
+  "push l 9 e f",
+  "flush",
+]
+
+test "a merge in rounds keeps the deletes and updates of values beneath it" with scenarios {
+  with_narrow_merges(five_tables + ["merge 4"], () => {
+    expect output_of("chain early") == "table 13: delete\n"
+    expect output_of("chain late") == "table 13: delete\n"
+    expect output_of("chain n") == "table 2: put counter 10000\ntable 13: add 1111\n"
+    expect output_of("scan") == "l list b c d e f\nn counter 11111\ns tags b c\n"
+    expect stored_names() == ["000002.table", "000013.table", "manifest"]
+  })
+}
+
+test "an interrupted merge in rounds never applies an increment twice" with scenarios {
+  with_narrow_merges(five_tables, () => {
+    check_all_or_nothing(each("db merge 4", "db merge"), reads: ["db scan"])
   })
 }
 

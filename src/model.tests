@@ -1,5 +1,6 @@
 // A plain model of the store, which reads each value and changes it at once. It's written from the
 // README, and calls none of the program's code.
+import random { Rng }
 
 // Both tables are in byte order. `typed` is how a word is written, in input and in output.
 pub table Key | text: Str | typed: Str {
@@ -47,6 +48,30 @@ pub fn command(key: Key, write: Write) -> Text {
     :delete => "delete {key.typed}"
   }
 }
+
+// Few writes hide what came before them, and most
+// updates of a key are of one kind, so that a value depends on many of them.
+pub fn random_write(edit rng: Rng) -> (Key, Write) {
+  key = Key.all[rng.below(Key.all.size)]
+  word = random_word(edit rng)
+  words = List.filled_by(rng.below(4), _ => random_word(edit rng))
+  kind = if rng.below(10) == 0 { rng.below(4) } else { Int(key) % 4 }
+  write: Write = match (rng.below(12), kind) {
+    (0, _) => :delete
+    (1, 0) => :put_counter(rng.between(-99, 99))
+    (1, 1) => :put_text(word)
+    (1, 2) => :put_tags(words)
+    (1, _) => :put_list(words)
+    (_, 0) => :add(rng.between(-99, 99))
+    (_, 1) => :append(word)
+    (_, 2) => if rng.below(2) == 0 { :tag(word, words) } else { :untag(word, words) }
+    else => :push(rng.between(1, 6), word, words)
+  }
+
+  (key, write)
+}
+
+fn random_word(edit rng: Rng) -> Word { Word.all[rng.below(Word.all.size)] }
 
 type Held = nothing | counter(i128) | text(Text) | tags(List<Word>) | list(List<Word>)
 

@@ -12,11 +12,12 @@ import ./merges { Merger, Source }
 import ./tables { Table }
 import ./tiers
 
-// A larger merge is done in rounds, so that it doesn't run out of open files.
-const max_merge_width = 64
+// A merge of more tables than this is done in rounds, so that it doesn't run out of open files.
+pub type MergeWidth = Int where it >= 2
 
 pub data Settings {
   log_limit: Size,  // A write that would make the log larger than this goes to a table with it.
+  merge_width: MergeWidth,
 }
 
 // A change in progress. Nobody else sees any of it until `manifest` is committed.
@@ -101,8 +102,8 @@ pub fn Writer.merge_newest(edit self, count: Int) {
 
   if @manifest.tables.is_empty() { return }
   first = max(@manifest.tables.size - count, 0)
-  while @manifest.tables.size - first > max_merge_width {
-    @merge_from(@manifest.tables.size - max_merge_width)
+  while @manifest.tables.size - first > @settings.merge_width {
+    @merge_from(@manifest.tables.size - @settings.merge_width)
   }
 
   @merge_from(first)

@@ -50,12 +50,24 @@ for key in set list; do
   "$PROGRAM" hot get $key | tr ' ' '\n' | tail -n +2 | cmp - expected
 done
 
-# More tables than one round of a merge takes.
+# More tables than two rounds of a merge take, first over a table of full values and then with it.
 "$PROGRAM" wide init
+printf 'put list list 0\nput count counter 1000\nput early text x\nput late text x\n' \
+  | "$PROGRAM" wide load
+"$PROGRAM" wide flush
+"$PROGRAM" wide delete early
 for n in $(seq 140); do
-  "$PROGRAM" wide push list 1000 "$n"
+  printf 'push list 1000 %s\nadd count 1\n' "$n" | "$PROGRAM" wide load
+  [ "$n" != 140 ] || "$PROGRAM" wide delete late
   "$PROGRAM" wide flush
 done
-"$PROGRAM" wide merge
-[ "$("$PROGRAM" wide get list)" = "list $(seq -s ' ' 140)" ]
-[ "$("$PROGRAM" wide files | grep -c table)" = 1 ]
+cp -R wide whole
+printf 'count counter 1140\nlist list %s\n' "$(seq -s ' ' 0 140)" > expected
+
+"$PROGRAM" wide merge 140
+"$PROGRAM" wide scan | cmp - expected
+[ "$("$PROGRAM" wide files | grep -c table)" = 2 ]
+
+"$PROGRAM" whole merge
+"$PROGRAM" whole scan | cmp - expected
+[ "$("$PROGRAM" whole files | grep -c table)" = 1 ]
