@@ -2,7 +2,9 @@
 //
 // A set is described one tag at a time: each function takes a `tag`, and says whether the set has
 // it. Claims are made for every tag, so they cover the whole set, whatever order it's kept in.
-import ./chains { Chain }
+part proofs/meaning
+
+import ./chains { Chain, Entry }
 import ./values { Update, Value }
 
 // What a key holds. Numbers and lists have no limit here.
@@ -70,6 +72,31 @@ pub spec fn after_chain(state: State, chain: Chain, tag: Text) -> State {
 pub spec fn after_chains(state: State, chains: [Chain], tag: Text) -> State {
   last = chains.last() else return state
   after_chain(after_chains(state, chains[..chains.size - 1], tag), last, tag)
+}
+
+// An entry does nothing to other keys.
+pub spec fn after_entry(state: State, entry: Entry, key: Text, tag: Text) -> State {
+  if entry.key == key { after_chain(state, entry.chain, tag) } else { state }
+}
+
+// What a key holds after these entries are applied one by one.
+pub spec fn after_entries(state: State, entries: [Entry], key: Text, tag: Text) -> State {
+  last = entries.last() else return state
+  after_entry(after_entries(state, entries[..entries.size - 1], key, tag), last, key, tag)
+}
+
+// The two lists of entries do the same to every key, whatever lies beneath.
+pub spec fn same_effect(a: [Entry], b: [Entry]) -> Bool {
+  every beneath: State, key: Text, tag: Text {
+    after_entries(beneath, a, key, tag) == after_entries(beneath, b, key, tag)
+  }
+}
+
+// The entries are in key order, with one for each key.
+pub spec fn is_sorted(entries: [Entry]) -> Bool {
+  every j in 0..entries.size {
+    every i in 0..j { entries[i].key < entries[j].key }
+  }
 }
 
 // Updates of one kind can be combined, except for two amounts whose sum doesn't fit in 64 bits.
