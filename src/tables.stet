@@ -7,7 +7,9 @@ import crc
 import io
 import ./chains { Chain, Entry }
 import ./manifests { BlockExtent, Damaged, TableInfo }
+import ./meaning { State }
 import ./records
+import ./stored { Files }
 
 const usual_block_size = 8192
 
@@ -95,6 +97,8 @@ fn Builder.write_block(edit self, height: Size) -> BlockExtent {
 pub type Table { pub readonly info: TableInfo, file: io.File }
 
 pub fn Table.open(folder: Path, info: TableInfo) -> Table {
+  claim if succeeds { result.info == info }
+
   file = io.open("{folder}/{info.name()}") catch io.Error { reason: :missing, .. } {
     fail Damaged { name: info.name() }
   }
@@ -103,7 +107,28 @@ pub fn Table.open(folder: Path, info: TableInfo) -> Table {
 }
 
 pub fn Table.get(self, key: Str) -> Chain? {
+  claim every files: Files, beneath: State, tag: Text {
+    if succeeds and stored.agree(files) {
+      meaning.after_entries(beneath, files.table(@info), key, tag)
+        == if result is some(chain) { meaning.after_chain(beneath, chain, tag) } else { beneath }
+    }
+  }
+
   var cursor = @cursor(key)
+  prove every files: Files, beneath: State, tag: Text {
+    if stored.agree(files) {
+      meaning.after_entries(beneath, files.table(@info), key, tag)
+        == if files.table_from(@info, key).first() is some(first) {
+          meaning.after_entry(beneath, first, key, tag)
+        } else {
+          beneath
+        }
+    }
+  } by {
+    meaning.own_entry_decides(beneath, files.table(@info), key, tag)
+    meaning.other_keys_are_skipped(beneath, files.table(@info), key, tag)
+  }
+
   entry = try cursor.next_entry()
   if entry.key == key { entry.chain } else { none }
 }
@@ -119,9 +144,23 @@ fn Table.read_block<T: Bytes<bytes.Anywhere> + Owned>(self, block: BlockExtent) 
 }
 
 // Both lists are stacks, with what comes next at the end.
-pub type Cursor { source: read Table, start: Text, blocks: List<BlockExtent>, entries: List<Entry> }
+pub type Cursor {
+  pub readonly source: read Table,
+  pub readonly start: Text,
+  blocks: List<BlockExtent>,
+  entries: List<Entry>,
+  pub readonly steps: ProofOnly<Steps> = proof_only(Steps { count: 0 }),
+}
+  claim @steps.count >= 0
+
+// How many times a cursor has been asked for an entry.
+pub spec data Steps { count: Int }
 
 pub fn Cursor.next_entry(edit self) -> Entry? {
+  claim @source.info == old @source.info and @start == old @start
+  claim @steps.count == old @steps.count + 1
+
+  @steps = proof_only(Steps { count: @steps.count + 1 })
   while @entries.is_empty() {
     block = try @blocks.pop()
     if block.height == 0 {

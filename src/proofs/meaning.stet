@@ -23,3 +23,19 @@ pub proof fn own_entry_decides(state: State, entries: [Entry], key: Text, tag: T
     other_keys_are_skipped(state, entries[..entries.size - 1], key, tag)
   }
 }
+
+pub proof fn entries_join(state: State, older: [Entry], newer: [Entry], key: Text, tag: Text) {
+  claim after_entries(state, older + newer, key, tag)
+    == after_entries(after_entries(state, older, key, tag), newer, key, tag)
+}
+
+pub proof fn chains_join(state: State, older: [Chain], newer: [Chain], tag: Text) {
+  claim after_chains(state, older + newer, tag)
+    == after_chains(after_chains(state, older, tag), newer, tag)
+}
+
+// Entries do to a key what its chains among them do.
+pub proof fn own_chains_decide(state: State, entries: [Entry], key: Text, tag: Text) {
+  claim after_entries(state, entries, key, tag)
+    == after_chains(state, entries.filter(entry => entry.key == key).map(entry => entry.chain), tag)
+}

@@ -1,0 +1,51 @@
+// What a store's files hold, for claims about reads and changes. It never runs.
+//
+// The proofs stop at the formats of tables and logs. So those claims have the form "for any `files`
+// that agree with all that this call read and wrote, …", and tests show that the formats do agree.
+part proofs/stored
+
+import ./chains { Entry }
+import ./logs
+import ./manifests { LogExtent, Manifest, TableInfo }
+import ./meaning { State }
+import ./tables
+
+pub spec data Files {
+  tables: SpecMap<TableInfo, List<Entry>>,
+  logs: SpecMap<LogExtent, List<Entry>>,
+}
+
+pub spec fn Files.table(self, info: TableInfo) -> [Entry] { @tables.get(info) else [] }
+
+pub spec fn Files.log(self, log: LogExtent) -> [Entry] {
+  if log.size == 0 { [] } else { @logs.get(log) else [] }
+}
+
+// A table's entries, from the first whose key is at least `start`.
+pub spec fn Files.table_from(self, info: TableInfo, start: Text) -> [Entry] {
+  @table(info).filter(entry => entry.key >= start)
+}
+
+// The entries of these tables, one table after another.
+pub spec fn Files.in_tables(self, infos: [TableInfo]) -> [Entry] {
+  last = infos.last() else return []
+  @in_tables(infos[..infos.size - 1]) + @table(last)
+}
+
+// All of a store's entries, oldest first.
+pub spec fn Files.history(self, manifest: Manifest) -> [Entry] {
+  @in_tables(manifest.tables) + @log(manifest.log)
+}
+
+// This is all that the proofs take on trust: tables and logs give back the entries that they were
+// given.
+pub spec fn agree(files: Files) -> Bool {
+  (every info: TableInfo { meaning.is_sorted(files.table(info)) })
+    and (every tables.Cursor.next_entry(cursor) returned entry {
+      identical(
+        entry,
+        files.table_from(cursor.source.info, cursor.start).get(cursor.steps.count - 1),
+      )
+    })
+    and (every logs.read(_, log) returned entries { identical(entries, files.log(log)) })
+}
