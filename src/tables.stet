@@ -156,6 +156,12 @@ pub type Cursor {
 // How many times a cursor has been asked for an entry.
 pub spec data Steps { count: Int }
 
+// The entries that it has yet to give.
+pub spec fn Cursor.rest(self, files: Files) -> [Entry] {
+  entries = files.table_from(@source.info, @start)
+  entries[min(@steps.count, entries.size)..]
+}
+
 pub fn Cursor.next_entry(edit self) -> Entry? {
   claim @source.info == old @source.info and @start == old @start
   claim @steps.count == old @steps.count + 1
