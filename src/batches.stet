@@ -12,6 +12,9 @@ pub type Batch { by_key: Map<Text, Chain>, pub readonly added: ProofOnly<List<En
         beneath
       }
   }
+  claim every key, _ in @by_key {
+    any entry in @added { entry.key == key }
+  }
 
 // The entries have to be oldest first.
 pub fn Batch.of(take entries: List<Entry>) -> Batch {
@@ -38,6 +41,9 @@ pub fn Batch.add(edit self, take entry: Entry) {
 // Returns one entry for each key, in key order.
 pub fn Batch.into_entries(take self) -> List<Entry> {
   claim meaning.is_sorted(result)
+  claim every entry in result {
+    any added in old @added { added.key == entry.key }
+  }
 
   // They do just what the entries that were added do, in the order that those arrived.
   claim meaning.same_effect(result, old @added)

@@ -4,7 +4,7 @@ part proofs/snapshots
 import ./batches { Batch }
 import ./chains { Chain, Entry }
 import ./logs
-import ./manifests { Damaged, Manifest }
+import ./manifests { Damaged, Manifest, TableInfo }
 import ./meaning { State }
 import ./merges { Merger, Source }
 import ./stored { Files }
@@ -150,13 +150,175 @@ pub fn Snapshot.layers(self, key: Str) -> List<Layer> {
 
 // Visits each key that has this prefix and a value, in order.
 pub fn Snapshot.scan<E>(self, prefix: Str, visit: fn(Str, Value) fails E) {
-  logged = Batch.of(@log.filter(entry => entry.key.starts_with(prefix))).into_entries()
-  var sources = List<Source>()
-  for table in @tables { sources.push(:on_disk(table.cursor(prefix))) }
-  sources.push(:in_memory(Deque.of(logged)))
-
-  var merger = Merger.of(sources)
-  while merger.next_entry() is some(entry) and entry.key.starts_with(prefix) {
-    if entry.chain.into_value() is some(value) { visit(entry.key, value) }
+  // Each value is what all of its key's operations give when they're applied one by one.
+  claim before visit_key(key, value, _) {
+    every files: Files, tag: Text {
+      if stored.agree(files) {
+        meaning.of(value, tag) == meaning.after_entries(:missing, @history(files), key, tag)
+      }
+    }
   }
+
+  // The keys have the prefix, and come in order, so none comes twice.
+  claim before visit_key(key, _, _) {
+    key.starts_with(prefix) and every files: Files {
+      if stored.agree(files) {
+        every visit_key(earlier, _, _) returned _ { earlier < key }
+      }
+    }
+  }
+
+  // No key that has the prefix and a value is left out.
+  claim every files: Files, key: Text, tag: Text {
+    if succeeds and stored.agree(files) and key.starts_with(prefix) {
+      was_visited(key) or meaning.after_entries(:missing, @history(files), key, tag) is :missing
+    }
+  }
+
+  var merger = Merger.of(@sources(prefix))
+  loop {
+    invariant every files: Files {
+      if stored.agree(files) {
+        merges.all_sorted(merger.runs(files))
+          and (every later in merges.joined(merger.runs(files)) { prefix <= later.key })
+      }
+    }
+
+    invariant every files: Files {
+      if stored.agree(files) {
+        every visit_key(earlier, _, _) returned _ {
+          every later in merges.joined(merger.runs(files)) { earlier < later.key }
+        }
+      }
+    }
+
+    invariant every files: Files, key: Text, tag: Text {
+      if stored.agree(files) and key.starts_with(prefix) and not was_visited(key) {
+        meaning.after_entries(:missing, merges.joined(merger.runs(files)), key, tag)
+          == meaning.after_entries(:missing, @history(files), key, tag)
+      }
+    }
+
+    spec before = merger
+    entry = merger.next_entry() else break
+    prove every files: Files, key: Text, tag: Text {
+      if stored.agree(files) {
+        meaning.after_entries(:missing, merges.joined(before.runs(files)), key, tag)
+          == if key == entry.key {
+            meaning.after_chain(:missing, entry.chain, tag)
+          } else {
+            meaning.after_entries(:missing, merges.joined(merger.runs(files)), key, tag)
+          }
+      }
+    } by {
+      meaning.entries_join(:missing, [entry], merges.joined(merger.runs(files)), key, tag)
+      meaning.other_keys_are_skipped(
+        meaning.after_entry(:missing, entry, key, tag),
+        merges.joined(merger.runs(files)),
+        key,
+        tag,
+      )
+    }
+
+    prove every files: Files, key: Text, tag: Text {
+      if stored.agree(files) and key <= entry.key {
+        meaning.after_entries(:missing, merges.joined(merger.runs(files)), key, tag) is :missing
+      }
+    } by {
+      meaning.other_keys_are_skipped(:missing, merges.joined(merger.runs(files)), key, tag)
+    }
+
+    prove every files: Files {
+      if stored.agree(files) {
+        prefix <= entry.key and every visit_key(earlier, _, _) returned _ { earlier < entry.key }
+      }
+    }
+
+    if not entry.key.starts_with(prefix) {
+      prove every key: Text {
+        if prefix <= entry.key and key.starts_with(prefix) { key < entry.key }
+      } by {
+        prefixed_keys_are_adjacent(prefix.bytes, entry.key.bytes, key.bytes)
+      }
+
+      break
+    }
+
+    if entry.chain.into_value() is some(value) { visit_key(entry.key, value, visit) }
+  }
+}
+
+// Claims can't name a callback's calls, so they name these.
+fn visit_key<E>(key: Str, value: Value, visit: fn(Str, Value) fails E) { visit(key, value) }
+
+spec fn was_visited(key: Text) -> Bool {
+  any visit_key(visited, _, _) returned _ { visited == key }
+}
+
+// The tables and the log, oldest first, from the first key that could have this prefix.
+fn Snapshot.sources(self, prefix: Str) -> List<Source> {
+  claim every files: Files {
+    if stored.agree(files) { merges.all_sorted(merges.runs_of(result, files)) }
+  }
+
+  claim every files: Files {
+    every entry in merges.joined(merges.runs_of(result, files)) { prefix <= entry.key }
+  }
+
+  claim every files: Files, key: Text, tag: Text {
+    if key.starts_with(prefix) {
+      meaning.after_entries(:missing, merges.joined(merges.runs_of(result, files)), key, tag)
+        == meaning.after_entries(:missing, @history(files), key, tag)
+    }
+  }
+
+  folded = Batch.of(@log.filter(entry => entry.key.starts_with(prefix))).into_entries()
+  spec logged = folded
+  var sources = @tables.map(table => Source.on_disk(table.cursor(prefix)))
+  sources.push(:in_memory(Deque.of(folded)))
+
+  spec infos = @tables.map(table => table.info)
+  prove every key: Text {
+    if key.starts_with(prefix) { prefix <= key }
+  } by {
+    prefix_comes_first(prefix.bytes, key.bytes)
+  }
+
+  prove every entry in logged { prefix <= entry.key }
+  prove every files: Files {
+    identical(merges.runs_of(sources, files), runs_from(files, infos, prefix) + [logged])
+  }
+
+  prove every files: Files {
+    identical(
+      merges.joined(merges.runs_of(sources, files)),
+      merges.joined(runs_from(files, infos, prefix)) + logged,
+    )
+  }
+
+  prove every files: Files {
+    every entry in merges.joined(runs_from(files, infos, prefix)) { prefix <= entry.key }
+  } by {
+    runs_start_there(files, infos, prefix)
+  }
+
+  prove every files: Files, key: Text, tag: Text {
+    if key.starts_with(prefix) {
+      meaning.after_entries(:missing, merges.joined(merges.runs_of(sources, files)), key, tag)
+        == meaning.after_entries(:missing, @history(files), key, tag)
+    }
+  } by {
+    earlier_keys_are_skipped(files, infos, prefix, key, tag)
+    meaning.entries_join(:missing, merges.joined(runs_from(files, infos, prefix)), logged, key, tag)
+    meaning.entries_join(:missing, files.in_tables(infos), @log, key, tag)
+    other_prefixes_are_skipped(
+      meaning.after_entries(:missing, files.in_tables(infos), key, tag),
+      @log,
+      prefix,
+      key,
+      tag,
+    )
+  }
+
+  sources
 }

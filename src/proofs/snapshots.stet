@@ -73,3 +73,86 @@ proof fn older_tables_come_first(
     tag,
   )
 }
+
+spec fn runs_from(files: Files, infos: [TableInfo], start: Text) -> [[Entry]] {
+  infos.map(info => files.table_from(info, start))
+}
+
+proof fn runs_start_there(files: Files, infos: [TableInfo], start: Text) {
+  claim every entry in merges.joined(runs_from(files, infos, start)) { start <= entry.key }
+  decreases infos.size
+
+  if infos.size > 0 { runs_start_there(files, infos[..infos.size - 1], start) }
+}
+
+proof fn earlier_keys_are_skipped(
+  files: Files,
+  infos: [TableInfo],
+  start: Text,
+  key: Text,
+  tag: Text,
+) {
+  claim if start <= key {
+    meaning.after_entries(:missing, merges.joined(runs_from(files, infos, start)), key, tag)
+      == meaning.after_entries(:missing, files.in_tables(infos), key, tag)
+  }
+
+  decreases infos.size
+
+  if infos.last() is some(info) {
+    older = infos[..infos.size - 1]
+    earlier_keys_are_skipped(files, older, start, key, tag)
+    meaning.entries_join(
+      :missing,
+      merges.joined(runs_from(files, older, start)),
+      files.table_from(info, start),
+      key,
+      tag,
+    )
+    meaning.entries_join(:missing, files.in_tables(older), files.table(info), key, tag)
+    earlier_entries_are_skipped(
+      meaning.after_entries(:missing, files.in_tables(older), key, tag),
+      files.table(info),
+      start,
+      key,
+      tag,
+    )
+  }
+}
+
+proof fn earlier_entries_are_skipped(
+  state: State,
+  entries: [Entry],
+  start: Text,
+  key: Text,
+  tag: Text,
+) {
+  claim if start <= key {
+    meaning.after_entries(state, entries.filter(entry => entry.key >= start), key, tag)
+      == meaning.after_entries(state, entries, key, tag)
+  }
+}
+
+proof fn other_prefixes_are_skipped(
+  state: State,
+  entries: [Entry],
+  prefix: Text,
+  key: Text,
+  tag: Text,
+) {
+  claim if key.starts_with(prefix) {
+    meaning.after_entries(state, entries.filter(entry => entry.key.starts_with(prefix)), key, tag)
+      == meaning.after_entries(state, entries, key, tag)
+  }
+}
+
+proof fn prefix_comes_first(prefix: [u8], key: [u8]) {
+  claim if key.starts_with(prefix) { not key.less(prefix) }
+}
+
+// Once the keys have gone past those with a prefix, none has it again.
+proof fn prefixed_keys_are_adjacent(prefix: [u8], past: [u8], key: [u8]) {
+  claim if not past.less(prefix) and not past.starts_with(prefix) and key.starts_with(prefix) {
+    key.less(past)
+  }
+}
