@@ -92,6 +92,13 @@ pub spec fn same_effect(a: [Entry], b: [Entry]) -> Bool {
   }
 }
 
+// The two give every key the same value, if nothing lies beneath them.
+pub spec fn same_values(a: [Entry], b: [Entry]) -> Bool {
+  every key: Text, tag: Text {
+    after_entries(:missing, a, key, tag) == after_entries(:missing, b, key, tag)
+  }
+}
+
 // The entries are in key order, with one for each key.
 pub spec fn is_sorted(entries: [Entry]) -> Bool {
   every j in 0..entries.size {

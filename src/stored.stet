@@ -47,5 +47,8 @@ pub spec fn agree(files: Files) -> Bool {
         files.table_from(cursor.source.info, cursor.start).get(cursor.steps.count - 1),
       )
     })
+    and (every tables.Builder.finish(builder) returned made {
+      if made is some(info) { identical(files.table(info), builder.added) }
+    })
     and (every logs.read(_, log) returned entries { identical(entries, files.log(log)) })
 }

@@ -24,26 +24,34 @@ pub type Builder {
   file: io.File,
   block_size: Size,
   size: Size = 0,
-  key_count: Size = 0,
+  pub readonly key_count: Size = 0,
   open_blocks: List<OpenBlock> = [],  // by height
+  pub readonly added: ProofOnly<List<Entry>> = proof_only([]),
 }
 
 type OpenBlock { encoded: List<u8> = [], count: Size = 0, last_key: Text = "" }
 
 pub fn Builder.create(folder: Path, number: Size, block_size: Size = usual_block_size) -> Builder {
+  claim if succeeds { result.added.is_empty() and result.key_count == 0 }
+
   file = io.create_new("{folder}/{manifests.table_name(number)}", replacing: none)
   Builder { folder, number, file, block_size }
 }
 
 pub fn Builder.add(edit self, entry: Entry) {
   require @open_blocks.first() is not some(leaf) or leaf.last_key < entry.key
+  claim if succeeds { identical(@added, old @added + [entry]) and @key_count > 0 }
 
   @add_item(0, entry.key, bytes.encode(entry))
   @key_count += 1
+  @added = proof_only(@added + [entry])
 }
 
 // Makes the file and its name durable. Returns none if it has no entries.
 pub fn Builder.finish(edit self) -> TableInfo? {
+  claim identical(@added, old @added)
+  claim if succeeds { (result is none) == (old @key_count == 0) }
+
   if @key_count == 0 { return none }
 
   var height = 0
@@ -135,6 +143,10 @@ pub fn Table.get(self, key: Str) -> Chain? {
 
 // Goes through the entries in order, from the first whose key is at least `start`.
 pub fn Table.cursor(self, start: Str) -> Cursor {
+  claim every files: Files {
+    identical(result.rest(files), files.table_from(@info, start))
+  }
+
   Cursor { source: self, start, blocks: [@info.root], entries: [] }
 }
 

@@ -3,12 +3,16 @@
 // A change only adds: it makes new files, or writes past the log's committed end. Then it commits a
 // manifest, which switches from the old files to the new ones in one rename. So wherever it's
 // killed, each operation is in exactly one of the files that count.
+part proofs/writers
+
 import io
 import ./batches { Batch }
 import ./chains { Entry }
 import ./logs
 import ./manifests { LogExtent, Manifest, TableInfo }
+import ./meaning { State }
 import ./merges { Merger, Source }
+import ./stored { Files }
 import ./tables { Table }
 import ./tiers
 
@@ -100,9 +104,31 @@ fn Writer.flush_with(edit self, take newer: List<Entry>) {
 pub fn Writer.merge_newest(edit self, count: Int) {
   require count >= 1
 
+  // No key's value changes, however many rounds it takes.
+  claim every files: Files {
+    if succeeds and stored.agree(files) {
+      meaning.same_values(files.history(@manifest), files.history(old @manifest))
+    }
+  }
+
+  // The older tables stay, and aren't even opened. At most one table follows them.
+  spec kept = max(old @manifest.tables.size - count, 0)
+  claim if succeeds {
+    kept <= @manifest.tables.size <= kept + 1
+      and @manifest.tables[..kept] == (old @manifest.tables)[..kept]
+  }
+
   if @manifest.tables.is_empty() { return }
   first = max(@manifest.tables.size - count, 0)
   while @manifest.tables.size - first > @settings.merge_width {
+    invariant first <= @manifest.tables.size
+      and @manifest.tables[..first] == (old @manifest.tables)[..first]
+    invariant every files: Files {
+      if stored.agree(files) {
+        meaning.same_values(files.history(@manifest), files.history(old @manifest))
+      }
+    }
+
     @merge_from(@manifest.tables.size - @settings.merge_width)
   }
 
@@ -110,12 +136,58 @@ pub fn Writer.merge_newest(edit self, count: Int) {
 }
 
 fn Writer.merge_from(edit self, first: Size) {
+  require first <= @manifest.tables.size
+  claim every files: Files {
+    if succeeds and stored.agree(files) {
+      meaning.same_values(files.history(@manifest), files.history(old @manifest))
+    }
+  }
+
+  // It opens only the tables that it replaces.
+  claim before Table.open(_, info) { (old @manifest.tables)[first..].has(info) }
+  claim if succeeds {
+    first <= @manifest.tables.size <= first + 1
+      and @manifest.tables[..first] == (old @manifest.tables)[..first]
+  }
+
+  spec was = @manifest
   inputs = @manifest.tables[first..].map(info => Table.open(@folder, info))
-  var sources = List<Source>()
-  for input in inputs { sources.push(:on_disk(input.cursor(""))) }
+  sources = inputs.map(input => Source.on_disk(input.cursor("")))
+  prove inputs.size == was.tables.size - first
+    and every i in 0..inputs.size { inputs[i].info == was.tables[first + i] }
+  prove every files: Files {
+    every i in 0..sources.size {
+      identical(sources[i].rest(files), files.table_from(was.tables[first + i], ""))
+    }
+  }
+
+  prove every files: Files {
+    identical(merges.runs_of(sources, files), was.tables[first..].map(info => files.table(info)))
+  } by {
+    whole_tables_are_read(files, was.tables[first..])
+  }
+
+  prove every files: Files {
+    identical(merges.joined(merges.runs_of(sources, files)), files.in_tables(was.tables[first..]))
+  } by {
+    runs_are_tables(files, was.tables[first..])
+  }
 
   merged = @write_table(sources, is_oldest: first == 0)
   @manifest.replace_tables(first, merged)
+  prove every files: Files {
+    if stored.agree(files) {
+      meaning.same_values(files.history(@manifest), files.history(was))
+    }
+  } by {
+    stored.tables_join(files, was.tables[..first], was.tables[first..])
+    meaning.replacing_keeps_values(
+      files.in_tables(was.tables[..first]),
+      entries_in(files, merged),
+      files.in_tables(was.tables[first..]),
+      files.log(was.log),
+    )
+  }
 
   // A long change may merge tables that it made itself, and they needn't wait for the commit.
   remove_unused(@folder, @manifest, from: @first_draft)
@@ -123,15 +195,89 @@ fn Writer.merge_from(edit self, first: Size) {
 
 // Folds the sources, oldest first, into a new table. Returns none if nothing is left of them.
 fn Writer.write_table(edit self, take sources: List<Source>, is_oldest: Bool) -> TableInfo? {
+  // The table does what the sources do, over anything that can lie beneath them.
+  claim every files: Files {
+    runs = merges.runs_of(old sources, files)
+    if succeeds and stored.agree(files) and merges.all_sorted(runs) {
+      if is_oldest {
+        meaning.same_values(entries_in(files, result), merges.joined(runs))
+      } else {
+        meaning.same_effect(entries_in(files, result), merges.joined(runs))
+      }
+    }
+  }
+
+  // It's written in key order.
+  claim before tables.Builder.finish(builder) {
+    every files: Files {
+      if stored.agree(files) and merges.all_sorted(merges.runs_of(old sources, files)) {
+        meaning.is_sorted(builder.added)
+      }
+    }
+  }
+
+  claim @manifest.tables == old @manifest.tables and @manifest.log == old @manifest.log
+
   var merger = Merger.of(sources)
   var builder = tables.Builder.create(@folder, @manifest.take_number())
-  while merger.next_entry() is some(entry) {
-    Entry { key, chain } = take entry
-    stored = chain.into_stored(is_oldest) else continue
+  loop {
+    invariant builder.added.is_empty() or builder.key_count > 0
+    invariant every files: Files {
+      runs = merges.runs_of(old sources, files)
+      if stored.agree(files) and merges.all_sorted(runs) {
+        merges.all_sorted(merger.runs(files))
+          and is_partway(
+            builder.added,
+            merges.joined(merger.runs(files)),
+            merges.joined(runs),
+            is_oldest,
+          )
+      }
+    }
 
-    // allow(slow-guard): comparing two keys is cheap, and a table out of order would lose entries.
-    builder.add(Entry { key, chain: stored })
+    spec before = merger
+    entry = merger.next_entry() else {
+      prove every files: Files {
+        runs = merges.runs_of(old sources, files)
+        if stored.agree(files) and merges.all_sorted(runs) {
+          is_partway(builder.added, [], merges.joined(runs), is_oldest)
+        }
+      }
+
+      break
+    }
+
+    spec folded = entry
+    spec written = builder.added
+    Entry { key, chain } = take entry
+    if chain.into_stored(is_oldest) is some(kept) {
+      // allow(slow-guard): comparing two keys is cheap, and a table out of order would lose entries.
+      builder.add(Entry { key, chain: kept })
+    }
+
+    prove every files: Files {
+      runs = merges.runs_of(old sources, files)
+      if stored.agree(files) and merges.all_sorted(runs) {
+        is_partway(builder.added, merges.joined(merger.runs(files)), merges.joined(runs), is_oldest)
+      }
+    } by {
+      if stored.agree(files) and merges.all_sorted(merges.runs_of(old sources, files)) {
+        one_more_key(
+          written,
+          builder.added[written.size..],
+          folded,
+          merges.joined(before.runs(files)),
+          merges.joined(merger.runs(files)),
+          merges.joined(merges.runs_of(old sources, files)),
+          is_oldest,
+        )
+      }
+    }
   }
 
   builder.finish()
+}
+
+spec fn entries_in(files: Files, table: TableInfo?) -> [Entry] {
+  if table is some(info) { files.table(info) } else { [] }
 }

@@ -39,3 +39,23 @@ pub proof fn own_chains_decide(state: State, entries: [Entry], key: Text, tag: T
   claim after_entries(state, entries, key, tag)
     == after_chains(state, entries.filter(entry => entry.key == key).map(entry => entry.chain), tag)
 }
+
+// A stretch of entries can be replaced by one that has the same effect. If it's the oldest, it only
+// has to give the same values.
+pub proof fn replacing_keeps_values(older: [Entry], a: [Entry], b: [Entry], newer: [Entry]) {
+  claim if same_effect(a, b) or (older.is_empty() and same_values(a, b)) {
+    same_values(older + a + newer, older + b + newer)
+  }
+
+  prove every key: Text, tag: Text {
+    if same_effect(a, b) or (older.is_empty() and same_values(a, b)) {
+      after_entries(:missing, older + a + newer, key, tag)
+        == after_entries(:missing, older + b + newer, key, tag)
+    }
+  } by {
+    entries_join(:missing, older + a, newer, key, tag)
+    entries_join(:missing, older + b, newer, key, tag)
+    entries_join(:missing, older, a, key, tag)
+    entries_join(:missing, older, b, key, tag)
+  }
+}
