@@ -8,7 +8,7 @@ import ./manifests { Damaged, LogExtent }
 import ./records
 
 // Returns none as soon as the entries take more than `room` bytes.
-pub fn encode(entries: [Entry], room: Int) -> List<u8>? {
+fn encode(entries: [Entry], room: Int) -> List<u8>? {
   var encoded = List<u8>()
   for entry in entries {
     bytes.encode_to(entry, edit encoded)
@@ -18,8 +18,10 @@ pub fn encode(entries: [Entry], room: Int) -> List<u8>? {
   encoded
 }
 
-// Returns the longer extent. The entries only count once that's in a committed manifest.
-pub fn append(folder: Path, log: LogExtent, encoded: [u8]) -> LogExtent {
+// Returns the longer extent. The entries only count once that's in a committed manifest. If they
+// would take the log past `limit` bytes, it writes nothing and returns none.
+pub fn append(folder: Path, log: LogExtent, entries: [Entry], limit: Size) -> LogExtent? {
+  encoded = try encode(entries, room: limit - log.size)
   var appender = io.open_appender("{folder}/{log.name()}")
   if appender.size < log.size { fail Damaged { name: log.name() } }
 

@@ -74,29 +74,97 @@ fn remove_unused(folder: Path, manifest: Manifest, from: Size) {
 
 // Records a batch. If that overflows the log, it also does any merges that are due.
 pub fn Writer.write(edit self, take batch: Batch) {
+  // The batch's entries count once each, after all that was there, whichever files they end up in.
+  claim every files: Files {
+    if succeeds and stored.agree(files) {
+      meaning.same_values(files.history(@manifest), files.history(old @manifest) + old batch.added)
+    }
+  }
+
+  spec added = batch.added
   entries = batch.into_entries()
-  if logs.encode(entries, room: @settings.log_limit - @manifest.log.size) is some(encoded) {
-    @manifest.log = logs.append(@folder, @manifest.log, encoded)
+  prove every files: Files {
+    meaning.same_values(files.history(@manifest) + entries, files.history(@manifest) + added)
+  } by {
+    meaning.replacing_keeps_values(files.history(@manifest), entries, added, [])
+  }
+
+  if logs.append(@folder, @manifest.log, entries, @settings.log_limit) is some(longer) {
+    @manifest.log = longer
     return
   }
 
   @flush_with(entries)
   while tiers.first_due(@manifest.tables.map(info => info.size())) is some(first) {
+    invariant every files: Files {
+      if stored.agree(files) {
+        meaning.same_values(files.history(@manifest), files.history(old @manifest) + added)
+      }
+    }
+
     @merge_newest(@manifest.tables.size - first)
   }
 }
 
 // Moves the log into a new table.
 pub fn Writer.flush(edit self) {
+  claim every files: Files {
+    if succeeds and stored.agree(files) {
+      meaning.same_values(files.history(@manifest), files.history(old @manifest))
+    }
+  }
+
+  claim if succeeds { @manifest.log.size == 0 }
+
   if @manifest.log.size > 0 { @flush_with([]) }
 }
 
-// The newer entries have to be in key order, with one for each key.
+// Moves the log into a new table, along with some newer entries.
 fn Writer.flush_with(edit self, take newer: List<Entry>) {
+  proved require meaning.is_sorted(newer)
+  claim every files: Files {
+    if succeeds and stored.agree(files) {
+      meaning.same_values(files.history(@manifest), files.history(old @manifest) + old newer)
+    }
+  }
+
+  claim if succeeds { @manifest.log.size == 0 }
+
+  spec was = @manifest
   logged = Batch.of(logs.read(@folder, @manifest.log)).into_entries()
+  spec folded = logged
   sources: List<Source> = [:in_memory(Deque.of(logged)), :in_memory(Deque.of(newer))]
-  if @write_table(sources, is_oldest: false) is some(info) { @manifest.tables.push(info) }
+  prove every files: Files {
+    identical(merges.runs_of(sources, files), [folded, old newer])
+  }
+
+  prove identical(merges.joined([folded, old newer]), folded + old newer)
+
+  flushed = @write_table(sources, is_oldest: false)
+  if flushed is some(info) { @manifest.tables.push(info) }
   @manifest.log = LogExtent { number: @manifest.take_number() }
+  prove every files: Files {
+    identical(files.history(@manifest), files.in_tables(was.tables) + entries_in(files, flushed))
+  }
+
+  prove every files: Files {
+    if stored.agree(files) {
+      meaning.same_values(files.history(@manifest), files.history(was) + old newer)
+    }
+  } by {
+    meaning.replacing_keeps_values(
+      files.in_tables(was.tables),
+      entries_in(files, flushed),
+      folded + old newer,
+      [],
+    )
+    meaning.replacing_keeps_values(
+      files.in_tables(was.tables),
+      folded,
+      files.log(was.log),
+      old newer,
+    )
+  }
 }
 
 // Merges this many of the newest tables into one, or all if there are fewer. It doesn't open the
