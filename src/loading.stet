@@ -1,8 +1,12 @@
 // Bulk input: any number of writes, one on each line, made as one change.
 import io
 import ./batches { Batch }
+import ./chains { Entry }
+import ./manifests
+import ./meaning
+import ./stored { Files }
 import ./syntax { Mistake }
-import ./writers { Settings }
+import ./writers { Settings, Writer }
 
 // Input is folded in memory in batches of this many times the log's limit.
 const logs_per_batch = 16
@@ -12,27 +16,91 @@ pub data BadLine { number: Size, mistake: Mistake }
 type Input { reader: io.Reader, line_number: Size = 0, has_ended: Bool = false }
 
 pub fn load(folder: Path, settings: Settings, take reader: io.Reader) {
+  // It commits the entry of each line that it parsed, once and in order, however they're batched.
+  claim before manifests.commit(_, manifest) { stored.is_loaded_plus(manifest, parsed_entries()) }
+
+  // It doesn't commit before the input has ended, or after a bad line.
+  claim before manifests.commit(_, _) {
+    io.Reader.read_line returned none and syntax.parse_line never failed
+  }
+
   batch_bytes = logs_per_batch * settings.log_limit
   var input = Input { reader }
 
   // Read before taking the lock, so that a short but slow input doesn't hold up other writers.
-  var batch = input.read_batch(batch_bytes)
-  writers.change(
-    folder,
-    settings,
-    (edit writer) => loop {
-      writer.write(replace(edit batch, Batch.of([])))
-      if input.has_ended { break }
-      batch = input.read_batch(batch_bytes)
-    },
-  )
+  var first = input.read_batch(batch_bytes)
+  writers.change(folder, settings, (edit writer) => {
+    input.write_all(edit writer, replace(edit first, Batch.of([])), batch_bytes)
+  })
+}
+
+// Writes the batch that has been read already, and then the rest of the input.
+fn Input.write_all(edit self, edit writer: Writer, take first: Batch, batch_bytes: Int) {
+  claim every files: Files {
+    if succeeds and stored.agree(files) {
+      meaning.same_values(
+        files.history(writer.manifest),
+        files.history(old writer.manifest) + old first.added + parsed_entries(),
+      )
+    }
+  }
+
+  claim if succeeds {
+    syntax.parse_line never failed and (old @has_ended or io.Reader.read_line returned none)
+  }
+
+  spec was = writer.manifest
+  spec added = first.added
+  writer.write(first)
+  while not @has_ended {
+    invariant every files: Files {
+      if stored.agree(files) {
+        meaning.same_values(
+          files.history(writer.manifest),
+          files.history(was) + added + parsed_entries(),
+        )
+      }
+    }
+
+    invariant syntax.parse_line never failed
+    invariant not @has_ended or old @has_ended or io.Reader.read_line returned none
+
+    spec earlier = added + parsed_entries()
+    batch = @read_batch(batch_bytes)
+    prove identical(added + parsed_entries(), earlier + batch.added)
+    prove every files: Files {
+      if stored.agree(files) {
+        meaning.same_values(
+          files.history(writer.manifest) + batch.added,
+          files.history(was) + added + parsed_entries(),
+        )
+      }
+    } by {
+      meaning.replacing_keeps_values(
+        [],
+        files.history(writer.manifest),
+        files.history(was) + earlier,
+        batch.added,
+      )
+    }
+
+    writer.write(batch)
+  }
 }
 
 // Reads lines until it has more than this many bytes, or the input ends.
 fn Input.read_batch(edit self, batch_bytes: Int) -> Batch {
+  claim if succeeds {
+    identical(result.added, parsed_entries()) and syntax.parse_line never failed
+  }
+
+  claim if @has_ended and not old @has_ended { io.Reader.read_line returned none }
+
   var batch = Batch.of([])
   start = @reader.position()
   while @reader.position() - start <= batch_bytes {
+    invariant identical(batch.added, parsed_entries()) and syntax.parse_line never failed
+
     line = @reader.read_line() else {
       @has_ended = true
       break
@@ -47,4 +115,13 @@ fn Input.read_batch(edit self, batch_bytes: Int) -> Batch {
   }
 
   batch
+}
+
+// The entries of the lines that have been parsed so far.
+spec fn parsed_entries() -> [Entry] {
+  syntax.parse_line.calls.flat_map(call => if call.result is some(some(entry)) {
+    [entry]
+  } else {
+    []
+  })
 }

@@ -6,6 +6,7 @@ import ./batches { Batch }
 import ./loading { BadLine }
 import ./manifests { Damaged, NoStore, Uncertain }
 import ./snapshots { Snapshot }
+import ./stored
 import ./syntax { Mistake }
 import ./words
 import ./writers { MergeWidth, Settings }
@@ -66,10 +67,8 @@ fn run(folder: Path, settings: Settings, command: Command) -> Exit {
     }
     :scan(prefix) => print_values(folder, exact_text(prefix else ""))
     :chain(key) => print_chain(folder, exact_text(key))
-    :flush => writers.change(folder, settings, (edit writer) => writer.flush())
-    :merge(newest) => writers.change(folder, settings, (edit writer) => {
-      writer.merge_newest(newest else Int.max_value())
-    })
+    :flush => flush(folder, settings)
+    :merge(newest) => merge(folder, settings, newest else Int.max_value())
     :files => print_files(folder)
   }
 
@@ -82,8 +81,24 @@ fn exact_text(argument: Str) -> Text {
 }
 
 fn write(folder: Path, settings: Settings, arguments: [Text]) {
+  claim before manifests.commit(_, manifest) {
+    last syntax.parse_operation returned parsed and stored.is_loaded_plus(manifest, [parsed])
+  }
+
   entry = syntax.parse_operation(arguments.map(argument => exact_text(argument)))
   writers.change(folder, settings, (edit writer) => writer.write(Batch.of([entry])))
+}
+
+fn flush(folder: Path, settings: Settings) {
+  claim before manifests.commit(_, manifest) { stored.is_loaded_plus(manifest, []) }
+
+  writers.change(folder, settings, (edit writer) => writer.flush())
+}
+
+fn merge(folder: Path, settings: Settings, count: TableCount) {
+  claim before manifests.commit(_, manifest) { stored.is_loaded_plus(manifest, []) }
+
+  writers.change(folder, settings, (edit writer) => writer.merge_newest(count))
 }
 
 fn print_values(folder: Path, prefix: Str) {

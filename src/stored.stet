@@ -55,3 +55,12 @@ pub spec fn agree(files: Files) -> Bool {
     })
     and (every logs.read(_, log) returned entries { identical(entries, files.log(log)) })
 }
+
+// This manifest gives the values of the one that was loaded last, with these entries applied once.
+pub spec fn is_loaded_plus(manifest: Manifest, entries: [Entry]) -> Bool {
+  last manifests.load returned loaded and every files: Files {
+    if agree(files) {
+      meaning.same_values(files.history(manifest), files.history(loaded) + entries)
+    }
+  }
+}

@@ -28,7 +28,7 @@ pub data Settings {
 pub type Writer {
   folder: Path,
   settings: Settings,
-  manifest: Manifest,
+  pub readonly manifest: Manifest,
   first_draft: Size,  // No committed manifest has ever named a file from this number on.
 }
 
