@@ -49,6 +49,8 @@ fn Input.write_all(edit self, edit writer: Writer, take first: Batch, batch_byte
     syntax.parse_line never failed and (old @has_ended or io.Reader.read_line returned none)
   }
 
+  claim if succeeds { stored.is_synced_since(old writer.manifest, writer.manifest) }
+
   spec was = writer.manifest
   spec added = first.added
   writer.write(first)
@@ -62,6 +64,7 @@ fn Input.write_all(edit self, edit writer: Writer, take first: Batch, batch_byte
       }
     }
 
+    invariant stored.is_synced_since(was, writer.manifest)
     invariant syntax.parse_line never failed
     invariant not @has_ended or old @has_ended or io.Reader.read_line returned none
 

@@ -21,6 +21,16 @@ fn encode(entries: [Entry], room: Int) -> List<u8>? {
 // Returns the longer extent. The entries only count once that's in a committed manifest. If they
 // would take the log past `limit` bytes, it writes nothing and returns none.
 pub fn append(folder: Path, log: LogExtent, entries: [Entry], limit: Size) -> LogExtent? {
+  // The new bytes are synced before it returns.
+  claim if succeeds and result is not none {
+    io.Appender.add returned _
+      and after io.Appender.add(_, _) returned _ { io.Appender.sync returned _ }
+  }
+
+  // It keeps what was committed, and adds to exactly that.
+  claim before io.Appender.cut_to(_, size) { size == log.size }
+  claim before io.Appender.add(appender, _) { appender.size == log.size }
+
   encoded = try encode(entries, room: limit - log.size)
   var appender = io.open_appender("{folder}/{log.name()}")
   if appender.size < log.size { fail Damaged { name: log.name() } }

@@ -11,6 +11,16 @@ import ./syntax { Mistake }
 import ./words
 import ./writers { MergeWidth, Settings }
 
+// Whatever a manifest adds to the one before it is on the disk before it's committed.
+claim before manifests.commit(_, manifest) {
+  manifest == manifests.Manifest {}
+    or (last manifests.load returned loaded and stored.is_synced_since(loaded, manifest))
+}
+
+// The claims on these two cover every commit, and those on `commit` cover every rename.
+claim never uses manifests.commit except [writers.change, manifests.create]
+claim never uses io.rename except [manifests.commit]
+
 // Keeps counters, texts, tag sets and lists, and updates them without reading them.
 data Options {
   folder: cli.File,

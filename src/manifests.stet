@@ -64,6 +64,8 @@ pub data Damaged { name: Text }
 pub data Uncertain { cause: io.Error }
 
 pub fn load(folder: Path) -> Manifest {
+  claim if fails NoStore(_) { io.read failed io.Error { reason: :missing, .. } }
+
   saved = io.read("{folder}/{manifest_name}") catch io.Error { reason: :missing, .. } {
     fail NoStore {}
   }
@@ -73,6 +75,17 @@ pub fn load(folder: Path) -> Manifest {
 
 // The caller has to hold the folder's lock, and to have synced the files that the manifest names.
 pub fn commit(folder: Path, manifest: Manifest) {
+  // Only a whole draft of this manifest is renamed into place, and that rename is durable.
+  claim before io.rename(from, _, durable) {
+    durable
+      and any io.stage(_, saved, at, _) returned _ { at == from and saved == encode(manifest) }
+  }
+
+  claim succeeds == (io.rename returned _)
+
+  // Any other failure comes before the rename, so it has changed nothing.
+  claim if fails io.Error(_) { io.rename never called }
+
   path: Path = "{folder}/{manifest_name}"
   draft: Path = "{folder}/{draft_name}"
   io.remove(draft, durable: false)
@@ -82,6 +95,14 @@ pub fn commit(folder: Path, manifest: Manifest) {
 
 // Makes an empty store, unless the folder has one already.
 pub fn create(folder: Path) {
+  // It never puts an empty manifest in place of one that's there, even if that can't be read.
+  claim before commit(_, manifest) {
+    (last load returned loaded and loaded == manifest)
+      or (load failed NoStore(_) and manifest == Manifest {})
+  }
+
+  claim before load(_) { io.lock returned _ }
+
   io.make_folders(folder)
   _lock = io.lock("{folder}/")
   manifest = load(folder) catch NoStore(_) {

@@ -64,3 +64,13 @@ pub spec fn is_loaded_plus(manifest: Manifest, entries: [Entry]) -> Bool {
     }
   }
 }
+
+// All that `now` names and `was` doesn't has been written and synced by a call so far.
+pub spec fn is_synced_since(was: Manifest, now: Manifest) -> Bool {
+  (every info in now.tables {
+    was.tables.has(info) or any tables.Builder.finish(_) returned made { made == info }
+  })
+    and (now.log.size == 0
+      or now.log == was.log
+      or any logs.append(_) returned made { made == now.log })
+}

@@ -49,6 +49,15 @@ pub fn Builder.add(edit self, entry: Entry) {
 
 // Makes the file and its name durable. Returns none if it has no entries.
 pub fn Builder.finish(edit self) -> TableInfo? {
+  // The file is synced after its last write, and so is the folder that has its name.
+  claim if succeeds and result is not none {
+    io.File.write_at never failed
+      and (after io.File.write_at(_, _, _) returned _ {
+        any io.File.sync(file) returned _ { file.name == @file.name }
+      })
+      and any io.sync(path) returned _ { path == @folder }
+  }
+
   claim identical(@added, old @added)
   claim if succeeds { (result is none) == (old @key_count == 0) }
 
@@ -67,6 +76,9 @@ pub fn Builder.finish(edit self) -> TableInfo? {
 }
 
 fn Builder.add_item(edit self, height: Size, key: Str, item: [u8]) {
+  claim @file.name == old @file.name and @folder == old @folder and @number == old @number
+  claim if succeeds { io.File.write_at never failed }
+
   if height == @open_blocks.size { @open_blocks.push(OpenBlock {}) }
 
   // A large entry gets a block to itself. A parent needs two children, or the tree would never end.
@@ -82,6 +94,9 @@ fn Builder.add_item(edit self, height: Size, key: Str, item: [u8]) {
 }
 
 fn Builder.end_block(edit self, height: Size) {
+  claim @file.name == old @file.name and @folder == old @folder and @number == old @number
+  claim if succeeds { io.File.write_at never failed }
+
   block = @write_block(height)
   child = Child { last_key: replace(edit @open_blocks[height], OpenBlock {}).last_key, block }
   @add_item(height + 1, child.last_key, bytes.encode(child))

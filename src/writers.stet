@@ -38,6 +38,10 @@ pub fn change<E>(folder: Path, settings: Settings, work: fn(edit Writer) fails E
   claim manifests.commit.calls.size <= 1
   claim succeeds == (manifests.commit returned _)
 
+  // It starts from the manifest that it found once it had the lock.
+  claim manifests.load.calls.size <= 1
+  claim before manifests.load(_) { io.lock returned _ }
+
   _lock = io.lock("{folder}/") catch io.Error { reason: :missing, .. } { fail manifests.NoStore {} }
   committed = manifests.load(folder)
   var writer = Writer { folder, settings, manifest: committed, first_draft: committed.next_number }
@@ -81,6 +85,8 @@ pub fn Writer.write(edit self, take batch: Batch) {
     }
   }
 
+  claim if succeeds { stored.is_synced_since(old @manifest, @manifest) }
+
   spec added = batch.added
   entries = batch.into_entries()
   prove every files: Files {
@@ -102,6 +108,8 @@ pub fn Writer.write(edit self, take batch: Batch) {
       }
     }
 
+    invariant stored.is_synced_since(old @manifest, @manifest)
+
     @merge_newest(@manifest.tables.size - first)
   }
 }
@@ -115,6 +123,7 @@ pub fn Writer.flush(edit self) {
   }
 
   claim if succeeds { @manifest.log.size == 0 }
+  claim if succeeds { stored.is_synced_since(old @manifest, @manifest) }
 
   if @manifest.log.size > 0 { @flush_with([]) }
 }
@@ -129,6 +138,7 @@ fn Writer.flush_with(edit self, take newer: List<Entry>) {
   }
 
   claim if succeeds { @manifest.log.size == 0 }
+  claim if succeeds { stored.is_synced_since(old @manifest, @manifest) }
 
   spec was = @manifest
   logged = Batch.of(logs.read(@folder, @manifest.log)).into_entries()
@@ -179,12 +189,14 @@ pub fn Writer.merge_newest(edit self, count: Int) {
     }
   }
 
-  // The older tables stay, and aren't even opened. At most one table follows them.
+  // The older tables stay, and at most one table follows them.
   spec kept = max(old @manifest.tables.size - count, 0)
   claim if succeeds {
     kept <= @manifest.tables.size <= kept + 1
       and @manifest.tables[..kept] == (old @manifest.tables)[..kept]
   }
+
+  claim if succeeds { stored.is_synced_since(old @manifest, @manifest) }
 
   if @manifest.tables.is_empty() { return }
   first = max(@manifest.tables.size - count, 0)
@@ -196,6 +208,8 @@ pub fn Writer.merge_newest(edit self, count: Int) {
         meaning.same_values(files.history(@manifest), files.history(old @manifest))
       }
     }
+
+    invariant stored.is_synced_since(old @manifest, @manifest)
 
     @merge_from(@manifest.tables.size - @settings.merge_width)
   }
@@ -217,6 +231,8 @@ fn Writer.merge_from(edit self, first: Size) {
     first <= @manifest.tables.size <= first + 1
       and @manifest.tables[..first] == (old @manifest.tables)[..first]
   }
+
+  claim if succeeds { stored.is_synced_since(old @manifest, @manifest) }
 
   spec was = @manifest
   inputs = @manifest.tables[first..].map(info => Table.open(@folder, info))
@@ -282,6 +298,10 @@ fn Writer.write_table(edit self, take sources: List<Source>, is_oldest: Bool) ->
         meaning.is_sorted(builder.added)
       }
     }
+  }
+
+  claim if succeeds {
+    any tables.Builder.finish(_) returned made { made == result }
   }
 
   claim @manifest.tables == old @manifest.tables and @manifest.log == old @manifest.log
