@@ -17,6 +17,24 @@ claim before manifests.commit(_, manifest) {
     or (last manifests.load returned loaded and stored.is_synced_since(loaded, manifest))
 }
 
+// Each manifest names only files whose numbers have been given out, if the one before it did.
+claim before manifests.commit(_, manifest) {
+  manifest == manifests.Manifest {}
+    or (last manifests.load returned loaded and manifest.numbers_follow(loaded))
+}
+
+// Until a commit has succeeded, only files that no manifest has named yet are removed. After it,
+// none that it names is. A commit that failed may still count, so nothing is removed after that.
+claim before writers.remove_file(_, name) {
+  manifests.commit never failed
+    and manifests.file_number(name) is some(number)
+    and (every manifests.commit(_, committed) returned _ { not committed.names(number) })
+    and (manifests.commit called
+      or (last manifests.load returned loaded and number >= loaded.next_number))
+}
+
+claim never uses io.remove except [writers.remove_file, manifests.commit]
+
 // The claims on these two cover every commit, and those on `commit` cover every rename.
 claim never uses manifests.commit except [writers.change, manifests.create]
 claim never uses io.rename except [manifests.commit]

@@ -21,6 +21,16 @@ pub fn Manifest.take_number(edit self) -> Size {
   @next_number - 1
 }
 
+// So a file that's made from now on can't be one that it names.
+pub spec fn Manifest.is_numbered(self) -> Bool {
+  @log.number < @next_number and every info in @tables { info.number < @next_number }
+}
+
+// The next manifest keeps to that, and takes no number back.
+pub spec fn Manifest.numbers_follow(self, was: Manifest) -> Bool {
+  @next_number >= was.next_number and (@is_numbered() or not was.is_numbered())
+}
+
 pub fn Manifest.names(self, number: Size) -> Bool {
   @log.number == number or @tables.any(info => info.number == number)
 }

@@ -13,3 +13,8 @@ test file_number {
   "000012.table.1" => none
   "manifest"       => none
 }
+
+// The claims on what's removed go by this number.
+test "a file's name gives back its number" (number: Size) {
+  expect file_number(table_name(number)) == number and file_number(log_name(number)) == number
+}

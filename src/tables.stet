@@ -20,7 +20,7 @@ Child is Bytes { is_saved = true }
 // Writes a table, and keeps only one block of each height in memory.
 pub type Builder {
   folder: Path,
-  number: Size,
+  pub readonly number: Size,
   file: io.File,
   block_size: Size,
   size: Size = 0,
@@ -32,7 +32,9 @@ pub type Builder {
 type OpenBlock { encoded: List<u8> = [], count: Size = 0, last_key: Text = "" }
 
 pub fn Builder.create(folder: Path, number: Size, block_size: Size = usual_block_size) -> Builder {
-  claim if succeeds { result.added.is_empty() and result.key_count == 0 }
+  claim if succeeds {
+    result.added.is_empty() and result.key_count == 0 and result.number == number
+  }
 
   file = io.create_new("{folder}/{manifests.table_name(number)}", replacing: none)
   Builder { folder, number, file, block_size }
@@ -60,6 +62,7 @@ pub fn Builder.finish(edit self) -> TableInfo? {
 
   claim identical(@added, old @added)
   claim if succeeds { (result is none) == (old @key_count == 0) }
+  claim if succeeds and result is some(info) { info.number == old @number }
 
   if @key_count == 0 { return none }
 

@@ -67,14 +67,20 @@ fn tidy(folder: Path, manifest: Manifest, from: Size) {
 
 // Removes the store's files from this number on that the manifest doesn't name.
 fn remove_unused(folder: Path, manifest: Manifest, from: Size) {
+  claim before remove_file(_, name) {
+    manifests.file_number(name) is some(number) and number >= from and not manifest.names(number)
+  }
+
   for name in io.list_names(folder) {
     if manifests.file_number(name) is some(number)
         and number >= from
         and not manifest.names(number) {
-      io.remove("{folder}/{name}", durable: false)
+      remove_file(folder, name)
     }
   }
 }
+
+fn remove_file(folder: Path, name: Str) { io.remove("{folder}/{name}", durable: false) }
 
 // Records a batch. If that overflows the log, it also does any merges that are due.
 pub fn Writer.write(edit self, take batch: Batch) {
@@ -86,6 +92,7 @@ pub fn Writer.write(edit self, take batch: Batch) {
   }
 
   claim if succeeds { stored.is_synced_since(old @manifest, @manifest) }
+  claim if succeeds { @manifest.numbers_follow(old @manifest) }
 
   spec added = batch.added
   entries = batch.into_entries()
@@ -109,6 +116,7 @@ pub fn Writer.write(edit self, take batch: Batch) {
     }
 
     invariant stored.is_synced_since(old @manifest, @manifest)
+    invariant @manifest.numbers_follow(old @manifest)
 
     @merge_newest(@manifest.tables.size - first)
   }
@@ -124,6 +132,7 @@ pub fn Writer.flush(edit self) {
 
   claim if succeeds { @manifest.log.size == 0 }
   claim if succeeds { stored.is_synced_since(old @manifest, @manifest) }
+  claim if succeeds { @manifest.numbers_follow(old @manifest) }
 
   if @manifest.log.size > 0 { @flush_with([]) }
 }
@@ -139,6 +148,7 @@ fn Writer.flush_with(edit self, take newer: List<Entry>) {
 
   claim if succeeds { @manifest.log.size == 0 }
   claim if succeeds { stored.is_synced_since(old @manifest, @manifest) }
+  claim if succeeds { @manifest.numbers_follow(old @manifest) }
 
   spec was = @manifest
   logged = Batch.of(logs.read(@folder, @manifest.log)).into_entries()
@@ -197,6 +207,7 @@ pub fn Writer.merge_newest(edit self, count: Int) {
   }
 
   claim if succeeds { stored.is_synced_since(old @manifest, @manifest) }
+  claim if succeeds { @manifest.numbers_follow(old @manifest) }
 
   if @manifest.tables.is_empty() { return }
   first = max(@manifest.tables.size - count, 0)
@@ -210,6 +221,7 @@ pub fn Writer.merge_newest(edit self, count: Int) {
     }
 
     invariant stored.is_synced_since(old @manifest, @manifest)
+    invariant @manifest.numbers_follow(old @manifest)
 
     @merge_from(@manifest.tables.size - @settings.merge_width)
   }
@@ -233,6 +245,7 @@ fn Writer.merge_from(edit self, first: Size) {
   }
 
   claim if succeeds { stored.is_synced_since(old @manifest, @manifest) }
+  claim if succeeds { @manifest.numbers_follow(old @manifest) }
 
   spec was = @manifest
   inputs = @manifest.tables[first..].map(info => Table.open(@folder, info))
@@ -304,6 +317,8 @@ fn Writer.write_table(edit self, take sources: List<Source>, is_oldest: Bool) ->
     any tables.Builder.finish(_) returned made { made == result }
   }
 
+  claim if succeeds { @manifest.next_number > old @manifest.next_number }
+  claim if succeeds and result is some(info) { info.number == old @manifest.next_number }
   claim @manifest.tables == old @manifest.tables and @manifest.log == old @manifest.log
 
   var merger = Merger.of(sources)
