@@ -48,10 +48,12 @@ pub spec fn agree(files: Files) -> Bool {
       )
     })
     and (every tables.Builder.finish(builder) returned made {
-      if made is some(info) { identical(files.table(info), builder.added) }
+      if made is some(info) { meaning.same_effect(files.table(info), builder.added) }
     })
     and (every logs.append(_, log, entries, _) returned made {
-      if made is some(longer) { identical(files.log(longer), files.log(log) + entries) }
+      if made is some(longer) {
+        meaning.same_effect(files.log(longer), files.log(log) + entries)
+      }
     })
     and (every logs.read(_, log) returned entries { identical(entries, files.log(log)) })
 }

@@ -15,6 +15,7 @@ fn entries_from(info: TableInfo, start: Str) -> List<Entry> {
   opened = Table.open("db", info)
   var cursor = opened.cursor(start), entries = List<Entry>()
   while cursor.next_entry() is some(entry) { entries.push(entry) }
+  expect cursor.next_entry() is none
   entries
 }
 
@@ -30,6 +31,19 @@ test "a table finds what a sorted list does" (keys: Set<Text>, probe: Text, bloc
     expect entries_from(info, start) == sorted.filter(key => key >= start).map(entry_for)
     expected = if keys.has(start) { some(entry_for(start).chain) } else { none }
     expect Table.open("db", info).get(start) == expected
+  }
+}
+
+// The proofs take this on trust (`stored.agree`).
+test "a table gives back chains of every kind" (by_key: Map<Text, Chain>, block_size: u8) {
+  entries = by_key.map((key, chain) => Entry { key, chain }).sorted_by(entry => entry.key[..])
+  io.make_folders("db")
+  var builder = Builder.create("db", 7, block_size)
+  for entry in entries { builder.add(entry) }
+  if builder.finish() is some(info) {
+    expect entries_from(info, "") == entries
+  } else {
+    expect entries.is_empty()
   }
 }
 

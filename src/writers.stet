@@ -103,6 +103,22 @@ pub fn Writer.write(edit self, take batch: Batch) {
   }
 
   if logs.append(@folder, @manifest.log, entries, @settings.log_limit) is some(longer) {
+    prove every files: Files {
+      if stored.agree(files) {
+        meaning.same_values(
+          files.in_tables(@manifest.tables) + files.log(longer),
+          files.history(@manifest) + entries,
+        )
+      }
+    } by {
+      meaning.replacing_keeps_values(
+        files.in_tables(@manifest.tables),
+        files.log(longer),
+        files.log(@manifest.log) + entries,
+        [],
+      )
+    }
+
     @manifest.log = longer
     return
   }
