@@ -50,7 +50,7 @@ fn Input.write_all(edit self, edit writer: Writer, take first: Batch, batch_byte
   }
 
   claim if succeeds { stored.is_synced_since(old writer.manifest, writer.manifest) }
-  claim if succeeds { writer.manifest.numbers_follow(old writer.manifest) }
+  claim if succeeds { writer.manifest.follows(old writer.manifest) }
 
   spec was = writer.manifest
   spec added = first.added
@@ -66,7 +66,7 @@ fn Input.write_all(edit self, edit writer: Writer, take first: Batch, batch_byte
     }
 
     invariant stored.is_synced_since(was, writer.manifest)
-    invariant writer.manifest.numbers_follow(was)
+    invariant writer.manifest.follows(was)
     invariant syntax.parse_line never failed
     invariant not @has_ended or old @has_ended or io.Reader.read_line returned none
 

@@ -31,6 +31,10 @@ pub fn append(folder: Path, log: LogExtent, entries: [Entry], limit: Size) -> Lo
   claim before io.Appender.cut_to(_, size) { size == log.size }
   claim before io.Appender.add(appender, _) { appender.size == log.size }
 
+  claim if succeeds and result is some(longer) {
+    longer.number == log.number and longer.size >= log.size
+  }
+
   encoded = try encode(entries, room: limit - log.size)
   var appender = io.open_appender("{folder}/{log.name()}")
   if appender.size < log.size { fail Damaged { name: log.name() } }

@@ -4,10 +4,12 @@ import io
 import system
 import ./batches { Batch }
 import ./loading { BadLine }
+import ./logs
 import ./manifests { Damaged, NoStore, Uncertain }
 import ./snapshots { Snapshot }
 import ./stored
 import ./syntax { Mistake }
+import ./tables
 import ./words
 import ./writers { MergeWidth, Settings }
 
@@ -20,7 +22,12 @@ claim before manifests.commit(_, manifest) {
 // Each manifest names only files whose numbers have been given out, if the one before it did.
 claim before manifests.commit(_, manifest) {
   manifest == manifests.Manifest {}
-    or (last manifests.load returned loaded and manifest.numbers_follow(loaded))
+    or (last manifests.load returned loaded and manifest.follows(loaded))
+}
+
+// The committed part of the log is never written over.
+claim before logs.append(_, log, _, _) {
+  last manifests.load returned loaded and log.is_past(loaded)
 }
 
 // Until a commit has succeeded, only files that no manifest has named yet are removed. After it,
@@ -33,11 +40,20 @@ claim before writers.remove_file(_, name) {
       or (last manifests.load returned loaded and number >= loaded.next_number))
 }
 
-claim never uses io.remove except [writers.remove_file, manifests.commit]
-
-// The claims on these two cover every commit, and those on `commit` cover every rename.
+// There's no other way to commit, or to change a file. A builder only writes a file that's new.
 claim never uses manifests.commit except [writers.change, manifests.create]
-claim never uses io.rename except [manifests.commit]
+
+claim never uses files except [
+  files.read,
+  io.lock,
+  io.make_folders,
+  logs.append,
+  manifests.commit,
+  writers.remove_file,
+  tables.Builder.create,
+  tables.Builder.add,
+  tables.Builder.finish,
+]
 
 // Keeps counters, texts, tag sets and lists, and updates them without reading them.
 data Options {

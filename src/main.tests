@@ -123,6 +123,12 @@ test "an interrupted flush counts each operation once" with scenarios {
   })
 }
 
+test "an interrupted flush keeps operations of every kind" with scenarios {
+  with_store(three_tables + ["add n 1", "append t x", "delete s", "tag u d", "push l 9 6"], () => {
+    check_all_or_nothing("db flush", reads: ["db scan"])
+  })
+}
+
 test "a read during a flush sees each operation once" with scenarios {
   with_store(["add n 1", "flush", "add n 10"], () => {
     check_concurrent(each("db get n", "db add n 100"), "db flush", reads: ["db get n"])

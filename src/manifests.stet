@@ -26,9 +26,11 @@ pub spec fn Manifest.is_numbered(self) -> Bool {
   @log.number < @next_number and every info in @tables { info.number < @next_number }
 }
 
-// The next manifest keeps to that, and takes no number back.
-pub spec fn Manifest.numbers_follow(self, was: Manifest) -> Bool {
-  @next_number >= was.next_number and (@is_numbered() or not was.is_numbered())
+// The next manifest keeps to that, and takes no number back. Its log is new, or has only grown.
+pub spec fn Manifest.follows(self, was: Manifest) -> Bool {
+  @next_number >= was.next_number
+    and (@is_numbered() or not was.is_numbered())
+    and @log.is_past(was)
 }
 
 pub fn Manifest.names(self, number: Size) -> Bool {
@@ -46,6 +48,11 @@ pub fn Manifest.replace_tables(edit self, first: Size, merged: TableInfo?) {
 
 // The part of a log that has been committed. Anything past `size` is from an unfinished write.
 pub data LogExtent { number: Size, size: Size = 0, checksum: u32 = 0 }
+
+// What's written from this extent's end on is none of the log that the manifest names.
+pub spec fn LogExtent.is_past(self, manifest: Manifest) -> Bool {
+  @number >= manifest.next_number or (@number == manifest.log.number and @size >= manifest.log.size)
+}
 
 fn log_name(number: Size) -> Text { "{number.zero_pad(6)}.log" }
 

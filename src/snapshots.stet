@@ -35,6 +35,8 @@ pub fn Snapshot.open(folder: Path) -> Snapshot {
     }
   }
 
+  claim never uses files except [files.read]
+
   var manifest = manifests.load(folder)
   loop {
     invariant last manifests.load returned loaded and identical(loaded, manifest)

@@ -36,6 +36,8 @@ pub fn Builder.create(folder: Path, number: Size, block_size: Size = usual_block
     result.added.is_empty() and result.key_count == 0 and result.number == number
   }
 
+  claim never uses files except [io.create_new]
+
   file = io.create_new("{folder}/{manifests.table_name(number)}", replacing: none)
   Builder { folder, number, file, block_size }
 }

@@ -92,7 +92,7 @@ pub fn Writer.write(edit self, take batch: Batch) {
   }
 
   claim if succeeds { stored.is_synced_since(old @manifest, @manifest) }
-  claim if succeeds { @manifest.numbers_follow(old @manifest) }
+  claim if succeeds { @manifest.follows(old @manifest) }
 
   spec added = batch.added
   entries = batch.into_entries()
@@ -132,7 +132,7 @@ pub fn Writer.write(edit self, take batch: Batch) {
     }
 
     invariant stored.is_synced_since(old @manifest, @manifest)
-    invariant @manifest.numbers_follow(old @manifest)
+    invariant @manifest.follows(old @manifest)
 
     @merge_newest(@manifest.tables.size - first)
   }
@@ -148,7 +148,7 @@ pub fn Writer.flush(edit self) {
 
   claim if succeeds { @manifest.log.size == 0 }
   claim if succeeds { stored.is_synced_since(old @manifest, @manifest) }
-  claim if succeeds { @manifest.numbers_follow(old @manifest) }
+  claim if succeeds { @manifest.follows(old @manifest) }
 
   if @manifest.log.size > 0 { @flush_with([]) }
 }
@@ -164,7 +164,7 @@ fn Writer.flush_with(edit self, take newer: List<Entry>) {
 
   claim if succeeds { @manifest.log.size == 0 }
   claim if succeeds { stored.is_synced_since(old @manifest, @manifest) }
-  claim if succeeds { @manifest.numbers_follow(old @manifest) }
+  claim if succeeds { @manifest.follows(old @manifest) }
 
   spec was = @manifest
   logged = Batch.of(logs.read(@folder, @manifest.log)).into_entries()
@@ -223,7 +223,7 @@ pub fn Writer.merge_newest(edit self, count: Int) {
   }
 
   claim if succeeds { stored.is_synced_since(old @manifest, @manifest) }
-  claim if succeeds { @manifest.numbers_follow(old @manifest) }
+  claim if succeeds { @manifest.follows(old @manifest) }
 
   if @manifest.tables.is_empty() { return }
   first = max(@manifest.tables.size - count, 0)
@@ -237,7 +237,7 @@ pub fn Writer.merge_newest(edit self, count: Int) {
     }
 
     invariant stored.is_synced_since(old @manifest, @manifest)
-    invariant @manifest.numbers_follow(old @manifest)
+    invariant @manifest.follows(old @manifest)
 
     @merge_from(@manifest.tables.size - @settings.merge_width)
   }
@@ -261,7 +261,7 @@ fn Writer.merge_from(edit self, first: Size) {
   }
 
   claim if succeeds { stored.is_synced_since(old @manifest, @manifest) }
-  claim if succeeds { @manifest.numbers_follow(old @manifest) }
+  claim if succeeds { @manifest.follows(old @manifest) }
 
   spec was = @manifest
   inputs = @manifest.tables[first..].map(info => Table.open(@folder, info))
