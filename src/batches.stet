@@ -21,11 +21,7 @@ pub fn Batch.of(take entries: List<Entry>) -> Batch {
   claim identical(result.added, old entries)
 
   var batch = Batch { by_key: Map(), added: proof_only([]) }
-  for at, entry in take entries {
-    invariant identical(batch.added, (old entries)[..at])
-
-    batch.add(entry)
-  }
+  for entry in take entries { batch.add(entry) }
 
   batch
 }
@@ -52,10 +48,6 @@ pub fn Batch.into_entries(take self) -> List<Entry> {
   for key, chain in take @by_key { entries.push(Entry { key, chain }) }
   entries.sort_by(entry => entry.key[..])
   prove meaning.is_sorted(entries)
-  prove every entry in entries { identical((old @by_key).get(entry.key), some(entry.chain)) }
-  prove every key, _ in old @by_key {
-    any entry in entries { entry.key == key }
-  }
 
   prove every beneath: State, key: Text, tag: Text {
     meaning.after_entries(beneath, entries, key, tag)

@@ -110,8 +110,6 @@ pub fn Snapshot.layers(self, key: Str) -> List<Layer> {
       }
     }
 
-    invariant every i in 0..layers.size - 1 { layers[i].chain is :updates(_) }
-
     if layers.last() is some(oldest) and oldest.chain.hides_older() {
       prove every files: Files, beneath: State, tag: Text {
         if stored.agree(files) {

@@ -53,6 +53,7 @@ pub proof fn replacing_keeps_values(older: [Entry], a: [Entry], b: [Entry], newe
         == after_entries(:missing, older + b + newer, key, tag)
     }
   } by {
+    // Each side is taken apart in the same way.
     entries_join(:missing, older + a, newer, key, tag)
     entries_join(:missing, older + b, newer, key, tag)
     entries_join(:missing, older, a, key, tag)

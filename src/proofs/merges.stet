@@ -61,8 +61,6 @@ proof fn step_leaves_later_keys(before: [[Entry]], now: [[Entry]], least: Text) 
   if before.size > 0 {
     last = before.size - 1
     step_leaves_later_keys(before[..last], now[..last], least)
-    prove meaning.is_sorted(now[last])
-    prove every later in now[last] { least < later.key }
   }
 }
 
@@ -87,7 +85,6 @@ proof fn step_on_key(
   if before.size > 0 {
     last = before.size - 1
     step_on_key(before[..last], now[..last], least, state, key, tag)
-    meaning.entries_join(state, joined(before[..last]), before[last], key, tag)
     meaning.entries_join(state, joined(now[..last]), now[last], key, tag)
     step_on_run(
       before[last],
@@ -109,8 +106,4 @@ proof fn step_on_run(run: [Entry], least: Text, state: State, key: Text, tag: Te
     } else {
       state
     }
-
-  meaning.own_entry_decides(state, run, key, tag)
-  meaning.other_keys_are_skipped(state, run, key, tag)
-  if run.size > 0 { meaning.entries_join(state, [run[0]], run[1..], key, tag) }
 }

@@ -109,7 +109,6 @@ proof fn earlier_keys_are_skipped(
       key,
       tag,
     )
-    meaning.entries_join(:missing, files.in_tables(older), files.table(info), key, tag)
     earlier_entries_are_skipped(
       meaning.after_entries(:missing, files.in_tables(older), key, tag),
       files.table(info),

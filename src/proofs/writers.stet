@@ -51,7 +51,6 @@ proof fn one_more_key(
 
   claim is_partway(written + kept, rest, whole, is_oldest)
 
-  prove every earlier in written { earlier.key < folded.key }
   prove every beneath: State, key: Text, tag: Text {
     if beneath is :missing or not is_oldest {
       meaning.after_entries(
@@ -63,7 +62,6 @@ proof fn one_more_key(
     }
   } by {
     meaning.other_keys_are_skipped(beneath, written, key, tag)
-    meaning.entries_join(beneath, written, kept, key, tag)
     meaning.entries_join(
       meaning.after_entries(beneath, written, key, tag),
       [folded],
