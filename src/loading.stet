@@ -3,8 +3,7 @@ import io
 import ./batches { Batch }
 import ./chains { Entry }
 import ./manifests
-import ./meaning
-import ./stored { Files }
+import ./stored
 import ./syntax { Mistake }
 import ./writers { Settings, Writer }
 
@@ -36,59 +35,25 @@ pub fn load(folder: Path, settings: Settings, take reader: io.Reader) {
 
 // Writes the batch that has been read already, and then the rest of the input.
 fn Input.write_all(edit self, edit writer: Writer, take first: Batch, batch_bytes: Int) {
-  claim every files: Files {
-    if succeeds and stored.agree(files) {
-      meaning.same_values(
-        files.history(writer.manifest),
-        files.history(old writer.manifest) + old first.added + parsed_entries(),
-      )
-    }
+  claim if succeeds {
+    stored.is_change(old writer.manifest, writer.manifest, old first.added + parsed_entries())
   }
 
   claim if succeeds {
     syntax.parse_line never failed and (old @has_ended or io.Reader.read_line returned none)
   }
 
-  claim if succeeds { stored.is_synced_since(old writer.manifest, writer.manifest) }
-  claim if succeeds { writer.manifest.follows(old writer.manifest) }
-
-  spec was = writer.manifest
   spec added = first.added
   writer.write(first)
   while not @has_ended {
-    invariant every files: Files {
-      if stored.agree(files) {
-        meaning.same_values(
-          files.history(writer.manifest),
-          files.history(was) + added + parsed_entries(),
-        )
-      }
-    }
-
-    invariant stored.is_synced_since(was, writer.manifest)
-    invariant writer.manifest.follows(was)
+    invariant stored.is_change(old writer.manifest, writer.manifest, added + parsed_entries())
     invariant syntax.parse_line never failed
     invariant not @has_ended or old @has_ended or io.Reader.read_line returned none
 
     spec earlier = added + parsed_entries()
     batch = @read_batch(batch_bytes)
     prove identical(added + parsed_entries(), earlier + batch.added)
-    prove every files: Files {
-      if stored.agree(files) {
-        meaning.same_values(
-          files.history(writer.manifest) + batch.added,
-          files.history(was) + added + parsed_entries(),
-        )
-      }
-    } by {
-      meaning.replacing_keeps_values(
-        [],
-        files.history(writer.manifest),
-        files.history(was) + earlier,
-        batch.added,
-      )
-    }
-
+    proof stored.more_entries_follow(old writer.manifest, writer.manifest, earlier, batch.added)
     writer.write(batch)
   }
 }

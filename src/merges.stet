@@ -47,6 +47,9 @@ pub spec fn Merger.runs(self, files: Files) -> [[Entry]] {
   range_list(0, @sources.size).map(at => run_of(@heads[at], @sources[at], files))
 }
 
+// The same, one run after another.
+pub spec fn Merger.rest(self, files: Files) -> [Entry] { joined(@runs(files)) }
+
 spec fn run_of(head: Entry?, source: Source, files: Files) -> [Entry] {
   if head is some(entry) { [entry] + source.rest(files) } else { [] }
 }
@@ -83,19 +86,10 @@ pub fn Merger.next_entry(edit self) -> Entry? {
   claim every files: Files {
     if succeeds and stored.agree(files) and all_sorted((old self).runs(files)) {
       if result is some(entry) {
-        all_sorted(@runs(files))
-          and meaning.same_effect([entry] + joined(@runs(files)), joined((old self).runs(files)))
-          and every later in joined(@runs(files)) { entry.key < later.key }
+        all_sorted(@runs(files)) and takes_least_key((old self).rest(files), entry, @rest(files))
       } else {
-        joined((old self).runs(files)).is_empty()
+        (old self).rest(files).is_empty()
       }
-    }
-  }
-
-  // It makes up no key.
-  claim every files: Files {
-    if succeeds and result is some(entry) {
-      any source in joined((old self).runs(files)) { source.key == entry.key }
     }
   }
 
@@ -135,13 +129,10 @@ pub fn Merger.next_entry(edit self) -> Entry? {
     }
   }
 
-  spec taken = found
   entry = Entry { key, chain: chains.fold(found) }
   prove every files: Files {
     if stored.agree(files) and all_sorted((old self).runs(files)) {
-      all_sorted(@runs(files))
-        and meaning.same_effect([entry] + joined(@runs(files)), joined((old self).runs(files)))
-        and every later in joined(@runs(files)) { entry.key < later.key }
+      all_sorted(@runs(files)) and takes_least_key((old self).rest(files), entry, @rest(files))
     }
   } by {
     if stored.agree(files) and all_sorted((old self).runs(files)) {
@@ -150,6 +141,14 @@ pub fn Merger.next_entry(edit self) -> Entry? {
   }
 
   entry
+}
+
+// `entry` has the least key in `before`, and does all that's done to it there. `rest` does the
+// rest.
+pub spec fn takes_least_key(before: [Entry], entry: Entry, rest: [Entry]) -> Bool {
+  (any source in before { source.key == entry.key })
+    and (every later in rest { entry.key < later.key })
+    and meaning.same_effect([entry] + rest, before)
 }
 
 fn least_key(heads: [Entry?]) -> Text? {

@@ -95,13 +95,7 @@ pub fn Snapshot.layers(self, key: Str) -> List<Layer> {
     layers.push(Layer { table_number: none, chain: chains.fold(logged) })
   }
 
-  prove every files: Files, beneath: State, tag: Text {
-    after_layers(beneath, layers, tag)
-      == meaning.after_entries(beneath, @history_from(files, @tables.size), key, tag)
-  } by {
-    meaning.own_chains_decide(beneath, @log, key, tag)
-  }
-
+  proof log_comes_last(self, key)
   for at, table in reverse @tables {
     invariant every files: Files, beneath: State, tag: Text {
       if stored.agree(files) {
@@ -110,40 +104,14 @@ pub fn Snapshot.layers(self, key: Str) -> List<Layer> {
       }
     }
 
-    if layers.last() is some(oldest) and oldest.chain.hides_older() {
-      prove every files: Files, beneath: State, tag: Text {
-        if stored.agree(files) {
-          after_layers(beneath, layers, tag)
-            == meaning.after_entries(beneath, @history(files), key, tag)
-        }
-      } by {
-        older_tables_come_first(self, files, at + 1, beneath, key, tag)
-      }
-
-      break
-    }
-
+    proof tables_come_in_order(self, at, key)
+    if layers.last() is some(oldest) and oldest.chain.hides_older() { break }
     if table.get(key) is some(chain) {
       layers.push(Layer { table_number: table.info.number, chain })
     }
-
-    prove every files: Files, beneath: State, tag: Text {
-      if stored.agree(files) {
-        after_layers(beneath, layers, tag)
-          == meaning.after_entries(beneath, @history_from(files, at), key, tag)
-      }
-    } by {
-      one_table_comes_first(self, files, at, beneath, key, tag)
-    }
   }
 
-  prove every beneath: State, tag: Text {
-    after_layers(beneath, layers, tag)
-      == meaning.after_chains(beneath, layers.reversed().map(layer => layer.chain), tag)
-  } by {
-    layers_reverse(beneath, layers, tag)
-  }
-
+  proof layers_are_reversed(layers)
   layers.reverse()
   layers
 }
@@ -180,70 +148,36 @@ pub fn Snapshot.scan<E>(self, prefix: Str, visit: fn(Str, Value) fails E) {
     invariant every files: Files {
       if stored.agree(files) {
         merges.all_sorted(merger.runs(files))
-          and (every later in merges.joined(merger.runs(files)) { prefix <= later.key })
+          and (every later in merger.rest(files) { prefix <= later.key })
       }
     }
 
     invariant every files: Files {
       if stored.agree(files) {
         every visit_key(earlier, _, _) returned _ {
-          every later in merges.joined(merger.runs(files)) { earlier < later.key }
+          every later in merger.rest(files) { earlier < later.key }
         }
       }
     }
 
     invariant every files: Files, key: Text, tag: Text {
       if stored.agree(files) and key.starts_with(prefix) and not was_visited(key) {
-        meaning.after_entries(:missing, merges.joined(merger.runs(files)), key, tag)
+        meaning.after_entries(:missing, merger.rest(files), key, tag)
           == meaning.after_entries(:missing, @history(files), key, tag)
       }
     }
 
     spec before = merger
     entry = merger.next_entry() else break
-    prove every files: Files, key: Text, tag: Text {
-      if stored.agree(files) {
-        meaning.after_entries(:missing, merges.joined(before.runs(files)), key, tag)
-          == if key == entry.key {
-            meaning.after_chain(:missing, entry.chain, tag)
-          } else {
-            meaning.after_entries(:missing, merges.joined(merger.runs(files)), key, tag)
-          }
-      }
-    } by {
-      meaning.entries_join(:missing, [entry], merges.joined(merger.runs(files)), key, tag)
-      meaning.other_keys_are_skipped(
-        meaning.after_entry(:missing, entry, key, tag),
-        merges.joined(merger.runs(files)),
-        key,
-        tag,
-      )
-    }
-
-    prove every files: Files, key: Text, tag: Text {
-      if stored.agree(files) and key <= entry.key {
-        meaning.after_entries(:missing, merges.joined(merger.runs(files)), key, tag) is :missing
-      }
-    } by {
-      meaning.other_keys_are_skipped(:missing, merges.joined(merger.runs(files)), key, tag)
-    }
-
+    proof least_key_is_settled(before, entry, merger)
     prove every files: Files {
       if stored.agree(files) {
         prefix <= entry.key and every visit_key(earlier, _, _) returned _ { earlier < entry.key }
       }
     }
 
-    if not entry.key.starts_with(prefix) {
-      prove every key: Text {
-        if prefix <= entry.key and key.starts_with(prefix) { key < entry.key }
-      } by {
-        prefixed_keys_are_adjacent(prefix.bytes, entry.key.bytes, key.bytes)
-      }
-
-      break
-    }
-
+    proof prefix_is_passed(prefix, entry.key)
+    if not entry.key.starts_with(prefix) { break }
     if entry.chain.into_value() is some(value) { visit_key(entry.key, value, visit) }
   }
 }
@@ -272,53 +206,10 @@ fn Snapshot.sources(self, prefix: Str) -> List<Source> {
     }
   }
 
-  folded = Batch.of(@log.filter(entry => entry.key.starts_with(prefix))).into_entries()
-  spec logged = folded
+  logged = Batch.of(@log.filter(entry => entry.key.starts_with(prefix))).into_entries()
+  spec folded = logged
   var sources = @tables.map(table => Source.on_disk(table.cursor(prefix)))
-  sources.push(:in_memory(Deque.of(folded)))
-
-  spec infos = @tables.map(table => table.info)
-  prove every key: Text {
-    if key.starts_with(prefix) { prefix <= key }
-  } by {
-    prefix_comes_first(prefix.bytes, key.bytes)
-  }
-
-  prove every entry in logged { prefix <= entry.key }
-  prove every files: Files {
-    identical(merges.runs_of(sources, files), runs_from(files, infos, prefix) + [logged])
-  }
-
-  prove every files: Files {
-    identical(
-      merges.joined(merges.runs_of(sources, files)),
-      merges.joined(runs_from(files, infos, prefix)) + logged,
-    )
-  }
-
-  prove every files: Files {
-    every entry in merges.joined(runs_from(files, infos, prefix)) { prefix <= entry.key }
-  } by {
-    runs_start_there(files, infos, prefix)
-  }
-
-  prove every files: Files, key: Text, tag: Text {
-    if key.starts_with(prefix) {
-      meaning.after_entries(:missing, merges.joined(merges.runs_of(sources, files)), key, tag)
-        == meaning.after_entries(:missing, @history(files), key, tag)
-    }
-  } by {
-    earlier_keys_are_skipped(files, infos, prefix, key, tag)
-    meaning.entries_join(:missing, merges.joined(runs_from(files, infos, prefix)), logged, key, tag)
-    meaning.entries_join(:missing, files.in_tables(infos), @log, key, tag)
-    other_prefixes_are_skipped(
-      meaning.after_entries(:missing, files.in_tables(infos), key, tag),
-      @log,
-      prefix,
-      key,
-      tag,
-    )
-  }
-
+  sources.push(:in_memory(Deque.of(logged)))
+  proof sources_cover_prefix(self, prefix, sources, folded)
   sources
 }

@@ -58,11 +58,11 @@ pub spec fn agree(files: Files) -> Bool {
     and (every logs.read(_, log) returned entries { identical(entries, files.log(log)) })
 }
 
-// This manifest gives the values of the one that was loaded last, with these entries applied once.
-pub spec fn is_loaded_plus(manifest: Manifest, entries: [Entry]) -> Bool {
-  last manifests.load returned loaded and every files: Files {
+// `now` gives the values of `was`, with these entries applied once each and in order.
+pub spec fn adds_entries(was: Manifest, now: Manifest, entries: [Entry]) -> Bool {
+  every files: Files {
     if agree(files) {
-      meaning.same_values(files.history(manifest), files.history(loaded) + entries)
+      meaning.same_values(files.history(now), files.history(was) + entries)
     }
   }
 }
@@ -75,4 +75,14 @@ pub spec fn is_synced_since(was: Manifest, now: Manifest) -> Bool {
     and (now.log.size == 0
       or now.log == was.log
       or any logs.append(_) returned made { made == now.log })
+}
+
+// What each step of a change owes: `now` could be committed in place of `was`.
+pub spec fn is_change(was: Manifest, now: Manifest, entries: [Entry]) -> Bool {
+  adds_entries(was, now, entries) and is_synced_since(was, now) and now.follows(was)
+}
+
+// What a command owes when it commits this manifest.
+pub spec fn is_loaded_plus(manifest: Manifest, entries: [Entry]) -> Bool {
+  last manifests.load returned loaded and adds_entries(loaded, manifest, entries)
 }

@@ -85,54 +85,20 @@ fn remove_file(folder: Path, name: Str) { io.remove("{folder}/{name}", durable: 
 // Records a batch. If that overflows the log, it also does any merges that are due.
 pub fn Writer.write(edit self, take batch: Batch) {
   // The batch's entries count once each, after all that was there, whichever files they end up in.
-  claim every files: Files {
-    if succeeds and stored.agree(files) {
-      meaning.same_values(files.history(@manifest), files.history(old @manifest) + old batch.added)
-    }
-  }
-
-  claim if succeeds { stored.is_synced_since(old @manifest, @manifest) }
-  claim if succeeds { @manifest.follows(old @manifest) }
+  claim if succeeds { stored.is_change(old @manifest, @manifest, old batch.added) }
 
   spec added = batch.added
   entries = batch.into_entries()
-  prove every files: Files {
-    meaning.same_values(files.history(@manifest) + entries, files.history(@manifest) + added)
-  } by {
-    meaning.replacing_keeps_values(files.history(@manifest), entries, added, [])
-  }
-
+  proof folding_keeps_values(@manifest, entries, added)
   if logs.append(@folder, @manifest.log, entries, @settings.log_limit) is some(longer) {
-    prove every files: Files {
-      if stored.agree(files) {
-        meaning.same_values(
-          files.in_tables(@manifest.tables) + files.log(longer),
-          files.history(@manifest) + entries,
-        )
-      }
-    } by {
-      meaning.replacing_keeps_values(
-        files.in_tables(@manifest.tables),
-        files.log(longer),
-        files.log(@manifest.log) + entries,
-        [],
-      )
-    }
-
+    proof appending_keeps_values(@manifest, longer, entries)
     @manifest.log = longer
     return
   }
 
   @flush_with(entries)
   while tiers.first_due(@manifest.tables.map(info => info.size())) is some(first) {
-    invariant every files: Files {
-      if stored.agree(files) {
-        meaning.same_values(files.history(@manifest), files.history(old @manifest) + added)
-      }
-    }
-
-    invariant stored.is_synced_since(old @manifest, @manifest)
-    invariant @manifest.follows(old @manifest)
+    invariant stored.is_change(old @manifest, @manifest, added)
 
     @merge_newest(@manifest.tables.size - first)
   }
@@ -140,15 +106,9 @@ pub fn Writer.write(edit self, take batch: Batch) {
 
 // Moves the log into a new table.
 pub fn Writer.flush(edit self) {
-  claim every files: Files {
-    if succeeds and stored.agree(files) {
-      meaning.same_values(files.history(@manifest), files.history(old @manifest))
-    }
+  claim if succeeds {
+    stored.is_change(old @manifest, @manifest, []) and @manifest.log.size == 0
   }
-
-  claim if succeeds { @manifest.log.size == 0 }
-  claim if succeeds { stored.is_synced_since(old @manifest, @manifest) }
-  claim if succeeds { @manifest.follows(old @manifest) }
 
   if @manifest.log.size > 0 { @flush_with([]) }
 }
@@ -156,51 +116,19 @@ pub fn Writer.flush(edit self) {
 // Moves the log into a new table, along with some newer entries.
 fn Writer.flush_with(edit self, take newer: List<Entry>) {
   proved require meaning.is_sorted(newer)
-  claim every files: Files {
-    if succeeds and stored.agree(files) {
-      meaning.same_values(files.history(@manifest), files.history(old @manifest) + old newer)
-    }
+  claim if succeeds {
+    stored.is_change(old @manifest, @manifest, old newer) and @manifest.log.size == 0
   }
 
-  claim if succeeds { @manifest.log.size == 0 }
-  claim if succeeds { stored.is_synced_since(old @manifest, @manifest) }
-  claim if succeeds { @manifest.follows(old @manifest) }
-
-  spec was = @manifest
   logged = Batch.of(logs.read(@folder, @manifest.log)).into_entries()
   spec folded = logged
   sources: List<Source> = [:in_memory(Deque.of(logged)), :in_memory(Deque.of(newer))]
-  prove every files: Files {
-    identical(merges.runs_of(sources, files), [folded, old newer])
-  }
-
-  prove identical(merges.joined([folded, old newer]), folded + old newer)
+  proof sources_are_lists(sources, folded, old newer)
 
   flushed = @write_table(sources, is_oldest: false)
   if flushed is some(info) { @manifest.tables.push(info) }
   @manifest.log = LogExtent { number: @manifest.take_number() }
-  prove every files: Files {
-    identical(files.history(@manifest), files.in_tables(was.tables) + entries_in(files, flushed))
-  }
-
-  prove every files: Files {
-    if stored.agree(files) {
-      meaning.same_values(files.history(@manifest), files.history(was) + old newer)
-    }
-  } by {
-    meaning.replacing_keeps_values(
-      files.in_tables(was.tables),
-      entries_in(files, flushed),
-      folded + old newer,
-      [],
-    )
-    meaning.replacing_keeps_values(
-      files.in_tables(was.tables),
-      folded,
-      files.log(was.log),
-      old newer,
-    )
-  }
+  proof flushing_keeps_values(old @manifest, @manifest, flushed, folded, old newer)
 }
 
 // Merges this many of the newest tables into one, or all if there are fewer. It doesn't open the
@@ -209,35 +137,17 @@ pub fn Writer.merge_newest(edit self, count: Int) {
   require count >= 1
 
   // No key's value changes, however many rounds it takes.
-  claim every files: Files {
-    if succeeds and stored.agree(files) {
-      meaning.same_values(files.history(@manifest), files.history(old @manifest))
-    }
-  }
-
-  // The older tables stay, and at most one table follows them.
-  spec kept = max(old @manifest.tables.size - count, 0)
+  claim if succeeds { stored.is_change(old @manifest, @manifest, []) }
   claim if succeeds {
-    kept <= @manifest.tables.size <= kept + 1
-      and @manifest.tables[..kept] == (old @manifest.tables)[..kept]
+    is_merged(old @manifest.tables, @manifest.tables, max(old @manifest.tables.size - count, 0))
   }
-
-  claim if succeeds { stored.is_synced_since(old @manifest, @manifest) }
-  claim if succeeds { @manifest.follows(old @manifest) }
 
   if @manifest.tables.is_empty() { return }
   first = max(@manifest.tables.size - count, 0)
   while @manifest.tables.size - first > @settings.merge_width {
+    invariant stored.is_change(old @manifest, @manifest, [])
     invariant first <= @manifest.tables.size
       and @manifest.tables[..first] == (old @manifest.tables)[..first]
-    invariant every files: Files {
-      if stored.agree(files) {
-        meaning.same_values(files.history(@manifest), files.history(old @manifest))
-      }
-    }
-
-    invariant stored.is_synced_since(old @manifest, @manifest)
-    invariant @manifest.follows(old @manifest)
 
     @merge_from(@manifest.tables.size - @settings.merge_width)
   }
@@ -245,62 +155,27 @@ pub fn Writer.merge_newest(edit self, count: Int) {
   @merge_from(first)
 }
 
+// The tables before `first` have stayed, and at most one table follows them.
+spec fn is_merged(was: [TableInfo], now: [TableInfo], first: Int) -> Bool {
+  0 <= first <= was.size and first <= now.size <= first + 1 and now[..first] == was[..first]
+}
+
 fn Writer.merge_from(edit self, first: Size) {
   require first <= @manifest.tables.size
-  claim every files: Files {
-    if succeeds and stored.agree(files) {
-      meaning.same_values(files.history(@manifest), files.history(old @manifest))
-    }
-  }
+  claim if succeeds { stored.is_change(old @manifest, @manifest, []) }
+  claim if succeeds { is_merged(old @manifest.tables, @manifest.tables, first) }
 
   // It opens only the tables that it replaces.
   claim before Table.open(_, info) { (old @manifest.tables)[first..].has(info) }
-  claim if succeeds {
-    first <= @manifest.tables.size <= first + 1
-      and @manifest.tables[..first] == (old @manifest.tables)[..first]
-  }
 
-  claim if succeeds { stored.is_synced_since(old @manifest, @manifest) }
-  claim if succeeds { @manifest.follows(old @manifest) }
-
-  spec was = @manifest
   inputs = @manifest.tables[first..].map(info => Table.open(@folder, info))
   sources = inputs.map(input => Source.on_disk(input.cursor("")))
-  prove inputs.size == was.tables.size - first
-    and every i in 0..inputs.size { inputs[i].info == was.tables[first + i] }
-  prove every files: Files {
-    every i in 0..sources.size {
-      identical(sources[i].rest(files), files.table_from(was.tables[first + i], ""))
-    }
-  }
-
-  prove every files: Files {
-    identical(merges.runs_of(sources, files), was.tables[first..].map(info => files.table(info)))
-  } by {
-    whole_tables_are_read(files, was.tables[first..])
-  }
-
-  prove every files: Files {
-    identical(merges.joined(merges.runs_of(sources, files)), files.in_tables(was.tables[first..]))
-  } by {
-    runs_are_tables(files, was.tables[first..])
-  }
+  prove every i in 0..inputs.size { inputs[i].info == @manifest.tables[first + i] }
+  proof sources_are_tables(sources, @manifest.tables[first..])
 
   merged = @write_table(sources, is_oldest: first == 0)
   @manifest.replace_tables(first, merged)
-  prove every files: Files {
-    if stored.agree(files) {
-      meaning.same_values(files.history(@manifest), files.history(was))
-    }
-  } by {
-    stored.tables_join(files, was.tables[..first], was.tables[first..])
-    meaning.replacing_keeps_values(
-      files.in_tables(was.tables[..first]),
-      entries_in(files, merged),
-      files.in_tables(was.tables[first..]),
-      files.log(was.log),
-    )
-  }
+  proof merging_keeps_values(old @manifest, @manifest, first, merged)
 
   // A long change may merge tables that it made itself, and they needn't wait for the commit.
   remove_unused(@folder, @manifest, from: @first_draft)
@@ -345,27 +220,12 @@ fn Writer.write_table(edit self, take sources: List<Source>, is_oldest: Bool) ->
       runs = merges.runs_of(old sources, files)
       if stored.agree(files) and merges.all_sorted(runs) {
         merges.all_sorted(merger.runs(files))
-          and is_partway(
-            builder.added,
-            merges.joined(merger.runs(files)),
-            merges.joined(runs),
-            is_oldest,
-          )
+          and is_partway(builder.added, merger.rest(files), merges.joined(runs), is_oldest)
       }
     }
 
     spec before = merger
-    entry = merger.next_entry() else {
-      prove every files: Files {
-        runs = merges.runs_of(old sources, files)
-        if stored.agree(files) and merges.all_sorted(runs) {
-          is_partway(builder.added, [], merges.joined(runs), is_oldest)
-        }
-      }
-
-      break
-    }
-
+    entry = merger.next_entry() else break
     spec folded = entry
     spec written = builder.added
     Entry { key, chain } = take entry
@@ -374,24 +234,15 @@ fn Writer.write_table(edit self, take sources: List<Source>, is_oldest: Bool) ->
       builder.add(Entry { key, chain: kept })
     }
 
-    prove every files: Files {
-      runs = merges.runs_of(old sources, files)
-      if stored.agree(files) and merges.all_sorted(runs) {
-        is_partway(builder.added, merges.joined(merger.runs(files)), merges.joined(runs), is_oldest)
-      }
-    } by {
-      if stored.agree(files) and merges.all_sorted(merges.runs_of(old sources, files)) {
-        one_more_key(
-          written,
-          builder.added[written.size..],
-          folded,
-          merges.joined(before.runs(files)),
-          merges.joined(merger.runs(files)),
-          merges.joined(merges.runs_of(old sources, files)),
-          is_oldest,
-        )
-      }
-    }
+    proof key_is_written(
+      old sources,
+      before,
+      merger,
+      folded,
+      written,
+      builder.added[written.size..],
+      is_oldest,
+    )
   }
 
   builder.finish()
