@@ -47,13 +47,13 @@ pub proof fn replacing_keeps_values(older: [Entry], a: [Entry], b: [Entry], newe
     same_values(older + a + newer, older + b + newer)
   }
 
+  // Each side is taken apart in the same way.
   prove every key: Text, tag: Text {
     if same_effect(a, b) or (older.is_empty() and same_values(a, b)) {
       after_entries(:missing, older + a + newer, key, tag)
         == after_entries(:missing, older + b + newer, key, tag)
     }
   } by {
-    // Each side is taken apart in the same way.
     entries_join(:missing, older + a, newer, key, tag)
     entries_join(:missing, older + b, newer, key, tag)
     entries_join(:missing, older, a, key, tag)

@@ -35,7 +35,6 @@ proof fn step_keeps_effect(before: [[Entry]], now: [[Entry]], entry: Entry) {
   require any run in before { run.first() is some(first) and first.key == entry.key }
   claim all_sorted(now) and takes_least_key(joined(before), entry, joined(now))
 
-  firsts_are_joined(before, entry.key)
   step_leaves_later_keys(before, now, entry.key)
   prove every beneath: State, key: Text, tag: Text {
     meaning.after_entries(beneath, [entry] + joined(now), key, tag)
@@ -49,12 +48,6 @@ proof fn step_keeps_effect(before: [[Entry]], now: [[Entry]], entry: Entry) {
       tag,
     )
     step_on_key(before, now, entry.key, beneath, key, tag)
-  }
-}
-
-proof fn firsts_are_joined(runs: [[Entry]], key: Text) {
-  claim if any run in runs { run.first() is some(first) and first.key == key } {
-    any entry in joined(runs) { entry.key == key }
   }
 }
 

@@ -145,17 +145,6 @@ proof fn other_prefixes_are_skipped(
   }
 }
 
-proof fn prefix_comes_first(prefix: [u8], key: [u8]) {
-  claim if key.starts_with(prefix) { not key.less(prefix) }
-}
-
-// Once the keys have gone past those with a prefix, none has it again.
-proof fn prefixed_keys_are_adjacent(prefix: [u8], past: [u8], key: [u8]) {
-  claim if not past.less(prefix) and not past.starts_with(prefix) and key.starts_with(prefix) {
-    key.less(past)
-  }
-}
-
 // The lemmas from here on are about all files, keys and tags at once, so the code cites each in a
 // line.
 
@@ -231,16 +220,13 @@ proof fn least_key_is_settled(before: Merger, entry: Entry, now: Merger) {
     if merges.takes_least_key(before.rest(files), entry, now.rest(files)) and key <= entry.key {
       meaning.after_entries(:missing, now.rest(files), key, tag) is :missing
     }
-  } by {
-    meaning.other_keys_are_skipped(:missing, now.rest(files), key, tag)
   }
 }
 
+// Once the keys have gone past those with a prefix, none has it again.
 proof fn prefix_is_passed(prefix: Text, past: Text) {
   claim every key: Text {
     if prefix <= past and not past.starts_with(prefix) and key.starts_with(prefix) { key < past }
-  } by {
-    prefixed_keys_are_adjacent(prefix.bytes, past.bytes, key.bytes)
   }
 }
 
@@ -269,12 +255,6 @@ proof fn sources_cover_prefix(
     }
   }
 
-  prove every key: Text {
-    if key.starts_with(prefix) { prefix <= key }
-  } by {
-    prefix_comes_first(prefix.bytes, key.bytes)
-  }
-
   prove every files: Files {
     identical(
       merges.joined(merges.runs_of(sources, files)),
@@ -297,7 +277,6 @@ proof fn sources_cover_prefix(
     in_tables = meaning.after_entries(:missing, files.in_tables(infos), key, tag)
     earlier_keys_are_skipped(files, infos, prefix, key, tag)
     meaning.entries_join(:missing, merges.joined(runs_from(files, infos, prefix)), logged, key, tag)
-    meaning.entries_join(:missing, files.in_tables(infos), snapshot.log, key, tag)
     other_prefixes_are_skipped(in_tables, snapshot.log, prefix, key, tag)
   }
 }

@@ -9,7 +9,5 @@ pub proof fn more_entries_follow(was: Manifest, now: Manifest, earlier: [Entry],
     if meaning.same_values(files.history(now), files.history(was) + earlier) {
       meaning.same_values(files.history(now) + more, files.history(was) + (earlier + more))
     }
-  } by {
-    meaning.replacing_keeps_values([], files.history(now), files.history(was) + earlier, more)
   }
 }

@@ -39,7 +39,6 @@ proof fn flushing_keeps_values(
     }
   } by {
     older = files.in_tables(was.tables)
-    prove identical(files.history(now), older + entries_in(files, flushed))
     meaning.replacing_keeps_values(older, entries_in(files, flushed), folded + newer, [])
     meaning.replacing_keeps_values(older, folded, files.log(was.log), newer)
   }
