@@ -79,6 +79,9 @@ pub fn Chain.into_stored(take self, is_oldest: Bool) -> Chain? {
     }
   }
 
+  // A merge that takes in the oldest table leaves only values.
+  claim if is_oldest and result is some(stored) { stored is :put(_) }
+
   if is_oldest { :put(try @into_value()) } else { self }
 }
 

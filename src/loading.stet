@@ -15,6 +15,8 @@ pub data BadLine { number: Size, mistake: Mistake }
 type Input { reader: io.Reader, line_number: Size = 0, has_ended: Bool = false }
 
 pub fn load(folder: Path, settings: Settings, take reader: io.Reader) {
+  claim succeeds == (manifests.commit returned _)
+
   // It commits the entry of each line that it parsed, once and in order, however they're batched.
   claim before manifests.commit(_, manifest) { stored.is_loaded_plus(manifest, parsed_entries()) }
 

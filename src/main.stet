@@ -19,7 +19,7 @@ claim before manifests.commit(_, manifest) {
     or (last manifests.load returned loaded and stored.is_synced_since(loaded, manifest))
 }
 
-// Each manifest names only files whose numbers have been given out, if the one before it did.
+// No file number is taken back, and a manifest names only numbers that have been given out.
 claim before manifests.commit(_, manifest) {
   manifest == manifests.Manifest {}
     or (last manifests.load returned loaded and manifest.follows(loaded))
@@ -125,6 +125,7 @@ fn exact_text(argument: Str) -> Text {
 }
 
 fn write(folder: Path, settings: Settings, arguments: [Text]) {
+  claim succeeds == (manifests.commit returned _)
   claim before manifests.commit(_, manifest) {
     last syntax.parse_operation returned parsed and stored.is_loaded_plus(manifest, [parsed])
   }
@@ -134,12 +135,14 @@ fn write(folder: Path, settings: Settings, arguments: [Text]) {
 }
 
 fn flush(folder: Path, settings: Settings) {
+  claim succeeds == (manifests.commit returned _)
   claim before manifests.commit(_, manifest) { stored.is_loaded_plus(manifest, []) }
 
   writers.change(folder, settings, (edit writer) => writer.flush())
 }
 
 fn merge(folder: Path, settings: Settings, count: TableCount) {
+  claim succeeds == (manifests.commit returned _)
   claim before manifests.commit(_, manifest) { stored.is_loaded_plus(manifest, []) }
 
   writers.change(folder, settings, (edit writer) => writer.merge_newest(count))

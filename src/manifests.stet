@@ -34,6 +34,12 @@ pub spec fn Manifest.follows(self, was: Manifest) -> Bool {
 }
 
 pub fn Manifest.names(self, number: Size) -> Bool {
+  // A file that's in use is never taken for a leftover.
+  claim if number == @log.number { result }
+  claim every info in @tables {
+    if number == info.number { result }
+  }
+
   @log.number == number or @tables.any(info => info.number == number)
 }
 
@@ -132,6 +138,8 @@ pub fn create(folder: Path) {
 }
 
 fn encode(manifest: Manifest) -> List<u8> {
+  claim decode(result) == manifest
+
   body = bytes.encode(manifest)
   concat([crc.crc32c(0, body).le_bytes(), body])
 }
