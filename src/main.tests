@@ -222,6 +222,18 @@ test "a write that sets off a merge counts once or not at all" with scenarios {
   })
 }
 
+test "a write changes nothing if the merge that it sets off fails" with scenarios {
+  with_store(two_tables_and_a_log, () => {
+    oldest = read_file_bytes("db/000002.table") else panic("it was flushed")
+    write_file("db/000002.table", List.filled(oldest.size, u8(0)))
+    expect run_command("db {merging_write}") == refusal(3, "000002.table is damaged or missing")
+
+    write_file("db/000002.table", oldest)
+    expect output_of("get n") == "counter 111\n"
+    expect stored_names() == ["000002.table", "000004.table", "000005.log", "manifest"]
+  })
+}
+
 const bulk_input = "add n 10\n\ntag s \"a b\" c\r\nadd n 100\nuntag s c\npush l 1 x y"
 
 test "a load does each line in order, in one batch or in many" with scenarios {

@@ -50,6 +50,19 @@ for key in set list; do
   "$PROGRAM" hot get $key | tr ' ' '\n' | tail -n +2 | cmp - expected
 done
 
+# Keys that are each larger than a table's block, and texts that are larger than the log.
+"$PROGRAM" long init
+stem=$(printf '%020000d' 0)
+text=$(printf '%0300000d' 1)
+for _ in 1 2 3; do
+  for n in $(seq 10 29); do printf 'append %s %s\n' "$stem$n" "$text"; done | "$PROGRAM" long load
+done
+for n in $(seq 10 29); do printf '%s text %s\n' "$stem$n" "$text$text$text"; done > expected
+"$PROGRAM" long scan | cmp - expected
+"$PROGRAM" long merge
+"$PROGRAM" long scan "$stem" | cmp - expected
+[ "$("$PROGRAM" long get "${stem}17")" = "text $text$text$text" ]
+
 # More tables than two rounds of a merge take, first over a table of full values and then with it.
 "$PROGRAM" wide init
 printf 'put list list 0\nput count counter 1000\nput early text x\nput late text x\n' \
