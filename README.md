@@ -90,22 +90,50 @@ millisecond, and a full merge or scan under 2 seconds. A key's whole value has t
 
 ## What's proved, and what's only tested
 
-Proved for all inputs, against the plain definitions in src/meaning.stet:
+### Proved
+The claims compare the code with the plain definitions in src/meaning.stet.
+
+**Folding,** for all inputs:
 - A folded chain gives the same result as its operations in order, whatever lies beneath: any value
-  of any kind, or none. So does what a merge keeps of it, provided that the merge is right about
-  whether it has the oldest table.
-- Applying a chain gives the value that those definitions say.
+  of any kind, or none. Folding updates keeps the sum of their increments.
 - Two updates are combined exactly when they're of one kind and, for amounts, the sum fits.
-- Folding updates keeps the sum of their increments.
 - A push never leaves a list over its limit, or drops the item that was pushed last.
-- A write, flush or merge commits at most once, and succeeds only if that commit does.
 
-Only tested:
-- That reads and merges find the right chains and fold them in the right order, and the parsing and
-  file formats around that. Whole runs are compared with a plain model.
-- That a kill, a power cut or a failing disk never doubles an increment or loses an acknowledged
-  one. Simulations try those at each file operation, and a script kills real merges.
-- That commands which run at the same time act as if they took turns.
-- That a chain is shortened to one update of each kind, and that damage is reported.
+**Reads and changes,** provided that tables and logs give back the entries that they were given.
+`agree` in src/stored.stet says exactly what that takes on trust.
+- `get` finds the value that the key's operations give when they're applied once each, oldest first.
+  It reads the files of a single manifest, and skips none that could change the value.
+- `scan` finds the same values, for just the keys that have the prefix and a value, once each and
+  in order.
+- The manifest that a write or a `load` commits gives the earlier values with its operations applied
+  once each, in order, however they were batched, flushed and merged on the way.
+- The manifest that a flush or a merge commits gives every key the value that it had, whatever lies
+  in the older tables and however many rounds it takes. A merge leaves those older tables in place.
 
-Checked as it runs: the checksum of all that's read, and the order of the keys written to a table.
+**Commits.** These are about the calls that a command makes, and their order.
+- A write, `load`, flush or merge takes the lock before it loads the manifest. It commits at most
+  once, and succeeds exactly when that commit does. A `load` doesn't commit after a bad line, or
+  before its input ends.
+- Each new table, its name and any new bytes in the log are synced before the commit, which renames a
+  whole manifest into place. A manifest reads back as it was written.
+- Until then, the command only writes new files or past the log's committed end, and only removes
+  files whose numbers no manifest has given out. Afterward it removes none that the new one names.
+- `init` commits an empty manifest only if it found none.
+
+### Only tested
+The proofs stop here:
+- **The formats of tables and logs,** which is that proviso. Generated entries of every kind are
+  written and read back, and a script tries large stores, keys and values.
+- **Parsing and printing,** and which function each command calls. Whole runs are compared with a
+  plain model.
+- **That commands succeed.** The proofs allow any of them to fail, or never to end.
+- **Crashes.** That the order above is enough, so that a kill, a power cut or a failing disk never
+  doubles an increment or loses an acknowledged write. Simulations try those at each file operation.
+  Scripts kill real loads, flushes, merges and single writes, on values of every kind.
+- **Commands that run at the same time.** That the lock is held until the commit, and that they act
+  as if they took turns.
+- That damage is reported, that a write doesn't read the key, that a chain is shortened to one
+  update of each kind, and that tables don't pile up.
+
+### Checked as it runs
+The checksum of all that's read, and the order of the keys that are written to a table.
