@@ -118,14 +118,14 @@ The claims compare the code with the plain definitions in src/meaning.stet.
   whole manifest into place. A manifest reads back as it was written.
 - Until then, the command only writes new files or past the log's committed end, and only removes
   files whose numbers no manifest has given out. Afterward it removes none that the new one names.
-- `init` commits an empty manifest only if it found none.
+- `init` never replaces a manifest with a different one.
 
 ### Only tested
 The proofs stop here:
 - **The formats of tables and logs,** which is that proviso. Generated entries of every kind are
   written and read back, and a script tries large stores, keys and values.
-- **Parsing and printing,** and which function each command calls. Whole runs are compared with a
-  plain model.
+- **Reading lines, parsing and printing,** and which function each command calls. Whole runs are
+  compared with a plain model.
 - **That commands succeed.** The proofs allow any of them to fail, or never to end.
 - **Crashes.** That the order above is enough, so that a kill, a power cut or a failing disk never
   doubles an increment or loses an acknowledged write. Simulations try those at each file operation.
