@@ -1,5 +1,6 @@
 // These tests run the real main on a simulated machine.
 import random
+import sim
 import tasks
 import server/scenarios {
   power_loss, CommandResult, check_all_or_nothing, check_concurrent, main_host, read_file_bytes,
@@ -472,6 +473,65 @@ test "a killed writer's drafts go at once, but replaced files wait for a commit"
 
     run_all(["add n 1"])
     expect stored_names() == ["000002.table", "000003.log", "manifest"]
+  })
+}
+
+fn files_in(folder: Path) -> List<(Text, List<u8>)> {
+  main_host().run_function(() => {
+    io.list_names(folder).map(name => (copy name, io.read("{folder}/{name}")))
+  })
+}
+
+// Moves the store in db aside, and the one in other into its place.
+fn swap_stores() {
+  main_host().run_function(() => {
+    io.rename("db", "aside")
+    io.rename("other", "db")
+  })
+}
+
+test "a command keeps to one store, whenever another takes its name" with scenarios {
+  (command, added) = each(
+    ("init", 0),
+    ("get n", 0),
+    ("scan", 0),
+    ("add n 1000", 1000),
+    (merging_write, 1000),
+    ("flush", 0),
+    ("merge", 0),
+  )
+
+  last_operation = 100
+  with_store(two_tables_and_a_log, () => {
+    // The stores' files have the same names.
+    for step in ["init", "add n 2", "flush", "add n 20", "flush", "add n 200"] {
+      expect run_command("other {step}") == CommandResult {}
+    }
+
+    (first_files, other_files) = (files_in("db"), files_in("other"))
+    operation = each(1..=last_operation)
+    (result, swapped) = sim.pause_at_file_operation(
+      operation,
+      1m,
+      () => run_command("db {command}"),
+      _ => swap_stores(),
+    )
+
+    expect result.exit_code == 0 and result.stderr == ""
+    if swapped is none { return }
+    expect operation < last_operation  // So none was left out.
+
+    // Its first file operation settles which store it uses.
+    if operation == 1 {
+      expect output_of("get n") == "counter {222 + added}\n" and files_in("aside") == first_files
+    } else {
+      expect run_command("aside get n").stdout == "counter {111 + added}\n"
+      expect files_in("db") == other_files
+    }
+
+    if command is "get n" | "scan" {
+      expect result == run_command(if operation == 1 { "db {command}" } else { "aside {command}" })
+    }
   })
 }
 
