@@ -32,3 +32,5 @@
 - Damage is reported by the command that reads it, and nothing repairs it. A `scan` may have printed
   some right lines before it stops.
 - `init` on an existing store changes nothing. No other command creates a store.
+- A command keeps to the folder that it opened, even if that's moved or another store takes its name
+  while the command runs or waits for its turn. DIR may be a symbolic link, but the files in it may not.

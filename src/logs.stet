@@ -20,7 +20,7 @@ fn encode(entries: [Entry], room: Int) -> List<u8>? {
 
 // Returns the longer extent. The entries only count once that's in a committed manifest. If they
 // would take the log past `limit` bytes, it writes nothing and returns none.
-pub fn append(folder: Path, log: LogExtent, entries: [Entry], limit: Size) -> LogExtent? {
+pub fn append(folder: io.Folder, log: LogExtent, entries: [Entry], limit: Size) -> LogExtent? {
   // The new bytes are synced before it returns.
   claim if succeeds and result is not none {
     io.Appender.add returned _
@@ -36,7 +36,7 @@ pub fn append(folder: Path, log: LogExtent, entries: [Entry], limit: Size) -> Lo
   }
 
   encoded = try encode(entries, room: limit - log.size)
-  var appender = io.open_appender("{folder}/{log.name()}")
+  var appender = folder.open_appender(log.name())
   if appender.size < log.size { fail Damaged { name: log.name() } }
 
   appender.cut_to(log.size)
@@ -46,11 +46,11 @@ pub fn append(folder: Path, log: LogExtent, entries: [Entry], limit: Size) -> Lo
 }
 
 // Returns the entries, oldest first.
-pub fn read(folder: Path, log: LogExtent) -> List<Entry> {
+pub fn read(folder: io.Folder, log: LogExtent) -> List<Entry> {
   if log.size == 0 { return [] }  // The file is made by the first append.
 
   damaged = Damaged { name: log.name() }
-  file = io.open("{folder}/{log.name()}") catch io.Error { reason: :missing, .. } { fail damaged }
+  file = folder.open(log.name()) catch io.Error { reason: :missing, .. } { fail damaged }
   encoded = file.read_exact(0, log.size) else fail damaged
   records.decode<Entry>(encoded, log.checksum) else fail damaged
 }

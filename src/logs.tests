@@ -12,25 +12,25 @@ type Entries = List<Entry> where it.size <= 3
 type Turns = List<Turn> where it.size <= 4
 
 test "a log gives back what was committed, at each of its sizes" (turns: Turns) {
-  io.make_folders("db")
+  folder = io.Folder.open_or_create("db")
   var log = LogExtent { number: 1 }, written = List<Entry>()
   for turn in turns {
-    _ = append("db", log, turn.abandoned, no_limit)
-    expect read("db", log) == written
+    _ = append(folder, log, turn.abandoned, no_limit)
+    expect read(folder, log) == written
 
-    longer = append("db", log, turn.committed, no_limit) else panic("they fit")
-    expect read("db", log) == written
-    expect read("db", longer) == written + turn.committed
+    longer = append(folder, log, turn.committed, no_limit) else panic("they fit")
+    expect read(folder, log) == written
+    expect read(folder, longer) == written + turn.committed
     log = longer
     written.extend(turn.committed)
   }
 }
 
 test "a log can reach its limit, and entries that would pass it aren't written" {
-  io.make_folders("db")
+  folder = io.Folder.open_or_create("db")
   entry = Entry { key: "n", chain: :updates([:add(1)]) }
-  log = append("db", LogExtent { number: 1 }, [entry], no_limit) else panic("it fits")
-  expect append("db", log, [entry, entry], limit: 3 * log.size - 1) is none
+  log = append(folder, LogExtent { number: 1 }, [entry], no_limit) else panic("it fits")
+  expect append(folder, log, [entry, entry], limit: 3 * log.size - 1) is none
   expect Fs.files["db/000001.log"].size == log.size
-  expect append("db", log, [entry, entry], limit: 3 * log.size)?.size == 3 * log.size
+  expect append(folder, log, [entry, entry], limit: 3 * log.size)?.size == 3 * log.size
 }

@@ -45,8 +45,9 @@ claim never uses manifests.commit except [writers.change, manifests.create]
 
 claim never uses files except [
   files.read,
-  io.lock,
-  io.make_folders,
+  io.Folder.open_to_edit,
+  io.Folder.open_or_create,
+  io.Folder.lock,
   logs.append,
   manifests.commit,
   writers.remove_file,
@@ -162,7 +163,7 @@ fn print_chain(folder: Path, key: Str) {
 }
 
 fn print_files(folder: Path) {
-  manifest = manifests.load(folder)
+  manifest = manifests.load(manifests.open_to_read(folder))
   for info in manifest.tables {
     keys = info.key_count.with_noun("key", "keys")
     Console.print("table {info.number}: {keys}, {info.size().with_noun("byte", "bytes")}")

@@ -86,51 +86,58 @@ pub data Damaged { name: Text }
 // The disk failed just as a change was being committed, so it may or may not have been kept.
 pub data Uncertain { cause: io.Error }
 
-pub fn load(folder: Path) -> Manifest {
-  claim if fails NoStore(_) { io.read failed io.Error { reason: :missing, .. } }
+// A command opens the store's folder once, and reaches every file through that. The path may come
+// to lead to another store, whose files have the same names.
+pub fn open_to_read(path: Path) -> io.Folder {
+  io.Folder.open_to_read(path) catch io.Error { reason: :missing, .. } { fail NoStore {} }
+}
 
-  saved = io.read("{folder}/{manifest_name}") catch io.Error { reason: :missing, .. } {
-    fail NoStore {}
-  }
+pub fn open_to_edit(path: Path) -> io.Folder {
+  io.Folder.open_to_edit(path) catch io.Error { reason: :missing, .. } { fail NoStore {} }
+}
+
+pub fn load(folder: io.Folder) -> Manifest {
+  claim if fails NoStore(_) { io.Folder.read failed io.Error { reason: :missing, .. } }
+
+  saved = folder.read(manifest_name) catch io.Error { reason: :missing, .. } { fail NoStore {} }
 
   decode(saved) else fail Damaged { name: manifest_name }
 }
 
 // The caller has to hold the folder's lock, and to have synced the files that the manifest names.
-pub fn commit(folder: Path, manifest: Manifest) {
+pub fn commit(folder: io.Folder, manifest: Manifest) {
   // Only a whole draft of this manifest is renamed into place, and that rename is durable.
-  claim before io.rename(from, _, durable) {
-    durable
-      and any io.stage(_, saved, at, _) returned _ { at == from and saved == encode(manifest) }
+  claim before io.Folder.rename(_, from, _, durable) {
+    durable and any io.Folder.stage(_, _, saved, at) returned _ {
+      at == from and saved == encode(manifest)
+    }
   }
 
-  claim succeeds == (io.rename returned _)
+  claim succeeds == (io.Folder.rename returned _)
 
   // Any other failure comes before the rename, so it has changed nothing.
-  claim if fails io.Error(_) { io.rename never called }
+  claim if fails io.Error(_) { io.Folder.rename never called }
 
-  path: Path = "{folder}/{manifest_name}"
-  draft: Path = "{folder}/{draft_name}"
-  io.remove(draft, durable: false)
-  io.stage(path, encode(manifest), at: draft, durable: false)
-  io.rename(draft, path) catch cause { fail Uncertain { cause } }
+  folder.remove(draft_name, durable: false)
+  folder.stage(manifest_name, encode(manifest), at: draft_name, durable: false)
+  folder.rename(draft_name, manifest_name) catch cause { fail Uncertain { cause } }
 }
 
 // Makes an empty store, unless the folder has one already.
-pub fn create(folder: Path) {
+pub fn create(path: Path) {
   // It never puts an empty manifest in place of one that's there, even if that can't be read.
   claim before commit(_, manifest) {
     (last load returned loaded and loaded == manifest)
       or (load failed NoStore(_) and manifest == Manifest {})
   }
 
-  claim before load(_) { io.lock returned _ }
+  claim before load(_) { io.Folder.lock returned _ }
 
-  io.make_folders(folder)
-  _lock = io.lock("{folder}/")
+  folder = io.Folder.open_or_create(path)
+  _lock = folder.lock()
   manifest = load(folder) catch NoStore(_) {
     // These could be someone else's files, or those of a store that has lost its manifest.
-    if io.list_names(folder).any(name => name != draft_name) { fail io.error(folder, :not_empty) }
+    if folder.list_names().any(name => name != draft_name) { fail io.error(path, :not_empty) }
     Manifest {}
   }
 

@@ -1,6 +1,7 @@
 // Reading. A reader takes no lock, because the bytes that a manifest names never change.
 part proofs/snapshots
 
+import io
 import ./batches { Batch }
 import ./chains { Chain, Entry }
 import ./logs
@@ -26,7 +27,7 @@ spec fn Snapshot.history_from(self, files: Files, first: Int) -> [Entry] {
 // The part of a key's history that one file holds. `table_number` is none for the log.
 pub data Layer { table_number: Size?, chain: Chain }
 
-pub fn Snapshot.open(folder: Path) -> Snapshot {
+pub fn Snapshot.open(path: Path) -> Snapshot {
   // It has all that one manifest names, and nothing else, even if a writer gets in between.
   claim every files: Files {
     if succeeds and stored.agree(files) {
@@ -37,6 +38,7 @@ pub fn Snapshot.open(folder: Path) -> Snapshot {
 
   claim never uses files except [files.read]
 
+  folder = manifests.open_to_read(path)
   var manifest = manifests.load(folder)
   loop {
     invariant last manifests.load returned loaded and identical(loaded, manifest)
@@ -51,7 +53,7 @@ pub fn Snapshot.open(folder: Path) -> Snapshot {
   }
 }
 
-fn open_files(folder: Path, manifest: Manifest) -> Snapshot {
+fn open_files(folder: io.Folder, manifest: Manifest) -> Snapshot {
   claim every files: Files {
     if succeeds and stored.agree(files) {
       identical(result.history(files), files.history(manifest))

@@ -19,7 +19,7 @@ Child is Bytes { is_saved = true }
 
 // Writes a table, and keeps only one block of each height in memory.
 pub type Builder {
-  folder: Path,
+  folder: read io.Folder,
   pub readonly number: Size,
   file: io.File,
   block_size: Size,
@@ -31,14 +31,18 @@ pub type Builder {
 
 type OpenBlock { encoded: List<u8> = [], count: Size = 0, last_key: Text = "" }
 
-pub fn Builder.create(folder: Path, number: Size, block_size: Size = usual_block_size) -> Builder {
+pub fn Builder.create(
+  folder: io.Folder,
+  number: Size,
+  block_size: Size = usual_block_size,
+) -> Builder {
   claim if succeeds {
     result.added.is_empty() and result.key_count == 0 and result.number == number
   }
 
-  claim never uses files except [io.create_new]
+  claim never uses files except [io.Folder.create_new]
 
-  file = io.create_new("{folder}/{manifests.table_name(number)}", replacing: none)
+  file = folder.create_new(manifests.table_name(number), replacing: none)
   Builder { folder, number, file, block_size }
 }
 
@@ -59,7 +63,7 @@ pub fn Builder.finish(edit self) -> TableInfo? {
       and (after io.File.write_at(_, _, _) returned _ {
         any io.File.sync(file) returned _ { file.name == @file.name }
       })
-      and any io.sync(path) returned _ { path == @folder }
+      and any io.Folder.sync(folder, path) returned _ { folder.name == @folder.name and path == "" }
   }
 
   claim identical(@added, old @added)
@@ -76,7 +80,7 @@ pub fn Builder.finish(edit self) -> TableInfo? {
 
   root = @write_block(height)
   @file.sync()
-  io.sync(@folder)
+  @folder.sync()
   TableInfo { number: @number, key_count: @key_count, root }
 }
 
@@ -124,10 +128,10 @@ fn Builder.write_block(edit self, height: Size) -> BlockExtent {
 // An open table. It can still be read after a merge has removed its name.
 pub type Table { pub readonly info: TableInfo, file: io.File }
 
-pub fn Table.open(folder: Path, info: TableInfo) -> Table {
+pub fn Table.open(folder: io.Folder, info: TableInfo) -> Table {
   claim if succeeds { result.info == info }
 
-  file = io.open("{folder}/{info.name()}") catch io.Error { reason: :missing, .. } {
+  file = folder.open(info.name()) catch io.Error { reason: :missing, .. } {
     fail Damaged { name: info.name() }
   }
 

@@ -2,17 +2,19 @@ import system { FakeDisk }
 
 with Fs, Disk, FileInfo, FileControl = FakeDisk.new()
 
+fn store_folder() -> io.Folder { io.Folder.open_or_create("db") }
+
 fn entry_for(key: Text) -> Entry { Entry { key, chain: :put(:text(key)) } }
 
 fn build(keys: [Text], block_size: Size) -> TableInfo? {
-  io.make_folders("db")
-  var builder = Builder.create("db", 7, block_size)
+  folder = store_folder()
+  var builder = Builder.create(folder, 7, block_size)
   for key in keys { builder.add(entry_for(key)) }
   builder.finish()
 }
 
 fn entries_from(info: TableInfo, start: Str) -> List<Entry> {
-  opened = Table.open("db", info)
+  opened = Table.open(store_folder(), info)
   var cursor = opened.cursor(start), entries = List<Entry>()
   while cursor.next_entry() is some(entry) { entries.push(entry) }
   expect cursor.next_entry() is none
@@ -30,15 +32,15 @@ test "a table finds what a sorted list does" (keys: Set<Text>, probe: Text, bloc
   for start in sorted + [probe] {
     expect entries_from(info, start) == sorted.filter(key => key >= start).map(entry_for)
     expected = if keys.has(start) { some(entry_for(start).chain) } else { none }
-    expect Table.open("db", info).get(start) == expected
+    expect Table.open(store_folder(), info).get(start) == expected
   }
 }
 
 // The proofs take this on trust (`stored.agree`).
 test "a table gives back chains of every kind" (by_key: Map<Text, Chain>, block_size: u8) {
   entries = by_key.map((key, chain) => Entry { key, chain }).sorted_by(entry => entry.key[..])
-  io.make_folders("db")
-  var builder = Builder.create("db", 7, block_size)
+  folder = store_folder()
+  var builder = Builder.create(folder, 7, block_size)
   for entry in entries { builder.add(entry) }
   if builder.finish() is some(info) {
     expect entries_from(info, "") == entries
@@ -49,7 +51,7 @@ test "a table gives back chains of every kind" (by_key: Map<Text, Chain>, block_
 
 test "a lookup in a tall table reads one block of each height" {
   info = build(List.filled_by(1000, n => n.zero_pad(4)), 200) else panic("it has entries")
-  opened = Table.open("db", info)
+  opened = Table.open(store_folder(), info)
   reads_before = Disk.read_at.calls.size
   expect opened.get("0777") == entry_for("0777").chain
   expect info.root.height >= 2 and Disk.read_at.calls.size - reads_before == info.root.height + 1

@@ -26,52 +26,53 @@ pub data Settings {
 
 // A change in progress. Nobody else sees any of it until `manifest` is committed.
 pub type Writer {
-  folder: Path,
+  folder: io.Folder,
   settings: Settings,
   pub readonly manifest: Manifest,
   first_draft: Size,  // No committed manifest has ever named a file from this number on.
 }
 
 // Waits for other writers, and then makes all of a change or none of it.
-pub fn change<E>(folder: Path, settings: Settings, work: fn(edit Writer) fails E) {
+pub fn change<E>(path: Path, settings: Settings, work: fn(edit Writer) fails E) {
   // A change is committed at most once, and succeeds exactly when that commit does.
   claim manifests.commit.calls.size <= 1
   claim succeeds == (manifests.commit returned _)
 
   // It starts from the manifest that it found once it had the lock.
   claim manifests.load.calls.size <= 1
-  claim before manifests.load(_) { io.lock returned _ }
+  claim before manifests.load(_) { io.Folder.lock returned _ }
 
-  _lock = io.lock("{folder}/") catch io.Error { reason: :missing, .. } { fail manifests.NoStore {} }
+  folder = manifests.open_to_edit(path)
+  _lock = folder.lock()
   committed = manifests.load(folder)
   var writer = Writer { folder, settings, manifest: committed, first_draft: committed.next_number }
 
   // Older files have to wait for our own commit. The last writer may have been killed before its
   // manifest was durable, and then a power cut would bring back the one that names them.
-  remove_unused(folder, committed, from: writer.first_draft)
+  remove_unused(writer.folder, committed, from: writer.first_draft)
   work(edit writer) catch failure {
-    tidy(folder, committed, from: committed.next_number)
+    tidy(writer.folder, committed, from: committed.next_number)
     fail failure
   }
 
-  manifests.commit(folder, writer.manifest)
-  tidy(folder, writer.manifest, from: 0)
+  manifests.commit(writer.folder, writer.manifest)
+  tidy(writer.folder, writer.manifest, from: 0)
 }
 
 // This can't change how a write ends. A failure after a commit would invite a second increment.
-fn tidy(folder: Path, manifest: Manifest, from: Size) {
+fn tidy(folder: io.Folder, manifest: Manifest, from: Size) {
   remove_unused(folder, manifest, from) catch e {
     Log.line("foldstore: couldn't remove unused files, so the next write will: {e}")
   }
 }
 
 // Removes the store's files from this number on that the manifest doesn't name.
-fn remove_unused(folder: Path, manifest: Manifest, from: Size) {
+fn remove_unused(folder: io.Folder, manifest: Manifest, from: Size) {
   claim before remove_file(_, name) {
     manifests.file_number(name) is some(number) and number >= from and not manifest.names(number)
   }
 
-  for name in io.list_names(folder) {
+  for name in folder.list_names() {
     if manifests.file_number(name) is some(number)
         and number >= from
         and not manifest.names(number) {
@@ -80,7 +81,7 @@ fn remove_unused(folder: Path, manifest: Manifest, from: Size) {
   }
 }
 
-fn remove_file(folder: Path, name: Str) { io.remove("{folder}/{name}", durable: false) }
+fn remove_file(folder: io.Folder, name: Str) { folder.remove(name, durable: false) }
 
 // Records a batch. If that overflows the log, it also does any merges that are due.
 pub fn Writer.write(edit self, take batch: Batch) {
