@@ -255,6 +255,14 @@ test "a load with a bad line changes nothing" with scenarios {
   })
 }
 
+test "a load doesn't take two halves of surrogate pairs for the same key" with scenarios {
+  with_store([], () => {
+    input = [`put "caf\udce9" text one`, `delete "caf\udce8"`].join("\n")
+    expect run_command("db load", input: input)
+      == refusal(2, "line 1: a quoted word has to be a JSON string of whole characters")
+  })
+}
+
 test "an interrupted load counts whole or not at all" with scenarios {
   with_store(["add n 1"], () => {
     input = "add n 10\nadd m 1\nadd n 100\n"
