@@ -18,7 +18,8 @@
 
 ## Other rules that a user would notice
 - Keys, texts, tags and items are UTF-8, may be empty, and have no size limit. Keys and tags are
-  printed in byte order, and lists oldest first.
+  printed in byte order, and lists oldest first. `load` refuses an escape for half a character,
+  such as `"\ud83d"`.
 - An amount, and a counter that's given to `put`, has to fit in 64 bits. Only their sum can be larger.
 - A list's limit belongs to each push, and isn't remembered. A limit of 0 is refused, since someone
   who took it for "no limit" would lose the list.

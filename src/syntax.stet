@@ -5,7 +5,7 @@ import ./words
 
 pub table Mistake   | message: Str {
   not_utf8          | "the text isn't UTF-8"
-  bad_quotes        | "a quoted word has to be a JSON string"
+  bad_quotes        | "a quoted word has to be a JSON string of whole characters"
   unknown_operation | "expected put, delete, add, append, tag, untag or push, and then a key"
   bad_operands      | "the operation has too few or too many operands"
   unknown_kind      | "expected counter, text, tags or list"

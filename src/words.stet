@@ -12,7 +12,7 @@ pub fn split(line: Str) -> List<Text>? {
     size = if is_quoted { try quoted_size(rest) } else { rest.find_in(blank) else rest.size }
     if rest.get(size) is some(next) and not blank.has(next) { return none }
 
-    words.push(if is_quoted { try json.try_decode<Text>(rest[..size]) } else { copy rest[..size] })
+    words.push(if is_quoted { try unquote(rest[..size]) } else { copy rest[..size] })
     at = line.skip(at + size, blank)
   }
 
@@ -28,6 +28,11 @@ fn quoted_size(text: Str) -> Int? {
   }
 
   none
+}
+
+// Half of a surrogate pair would be read as U+FFFD, so different words would become the same.
+fn unquote(quoted: Str) -> Text? {
+  if json.has_lone_surrogate(quoted) { none } else { json.try_decode<Text>(quoted) }
 }
 
 pub fn quote(word: Str) -> Text {

@@ -7,6 +7,12 @@ test split {
   `"a"b`              => none
   `"\x"`              => none
   `"a\`               => none
+  `"\ud83d\ude00"`    => ["😀"]
+  `"\ufffd"`          => ["\u{fffd}"]
+  `"\\ud83d"`         => [`\ud83d`]
+  `"\ud83d"`          => none
+  `"\uDE00"`          => none
+  `"\ude00\ud83d"`    => none
 }
 
 test "any words read back from one line" (words: List<Text>) {
