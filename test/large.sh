@@ -84,3 +84,14 @@ printf 'count counter 1140\nlist list %s\n' "$(seq -s ' ' 0 140)" > expected
 "$PROGRAM" whole merge
 "$PROGRAM" whole scan | cmp - expected
 [ "$("$PROGRAM" whole files | grep -c table)" = 1 ]
+
+# A quiet store that's flushed more times than it may open files, as by a timer, and never merged.
+(
+  ulimit -n 256
+  "$PROGRAM" quiet init
+  for _ in $(seq 300); do
+    "$PROGRAM" quiet add count 1
+    "$PROGRAM" quiet flush
+  done
+  [ "$("$PROGRAM" quiet get count)" = 'counter 300' ]
+)
