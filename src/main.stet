@@ -10,6 +10,7 @@ import ./snapshots { Snapshot }
 import ./stored
 import ./syntax { Mistake }
 import ./tables
+import ./tiers
 import ./words
 import ./writers { MergeWidth, Settings }
 
@@ -23,6 +24,12 @@ claim before manifests.commit(_, manifest) {
 claim before manifests.commit(_, manifest) {
   manifest == manifests.Manifest {}
     or (last manifests.load returned loaded and manifest.follows(loaded))
+}
+
+// No command takes a store past the number of tables that a reader can keep open.
+claim before manifests.commit(_, manifest) {
+  manifest.tables.size <= tiers.max_tables
+    or (last manifests.load returned loaded and manifest.tables.size <= loaded.tables.size)
 }
 
 // The committed part of the log is never written over.

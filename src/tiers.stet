@@ -4,6 +4,9 @@
 // entry is rewritten a logarithmic number of times, and the number of tables stays logarithmic too.
 const growth = 2
 
+// A reader keeps every table open, and some systems allow only 256 open files.
+pub const max_tables = 200
+
 // Takes the tables' sizes, oldest first. Returns the position of the oldest that's due, if any is.
 pub fn first_due(sizes: [Int]) -> Size? {
   // A merge has at least two inputs, so merging until none is due comes to an end.
