@@ -29,7 +29,7 @@
 - `load` skips blank lines, and shows nothing to readers until its input ends. It can't tell an input
   that was cut short from one that's complete.
 - A merge that a write sets off is part of that write. If it fails, the write fails and changes nothing.
-  `flush` never sets one off.
+  The same goes for a `flush`.
 - Damage is reported by the command that reads it, and nothing repairs it. A `scan` may have printed
   some right lines before it stops.
 - `init` on an existing store changes nothing. No other command creates a store.

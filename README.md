@@ -53,7 +53,7 @@ Each begins with `foldstore DIR`. Put `--` before a key or a text that starts wi
 | `load` | Does the writes above from standard input, one on each line, all or none |
 | `get KEY`, `scan [PREFIX]` | Prints one value, or keys and their values in order |
 | `chain KEY` | Prints the operations that a read gathers, and the file that has each |
-| `flush` | Moves the log into a new table |
+| `flush` | Moves the log into a new table. If that makes more than 200, it merges some |
 | `merge [N]` | Merges the newest N tables, or all of them. It leaves the log alone |
 | `files` | Lists the tables, oldest first, and the log |
 
@@ -118,6 +118,7 @@ The claims compare the code with the plain definitions in src/meaning.stet.
   whole manifest into place. A manifest reads back as it was written.
 - Until then, the command only writes new files or past the log's committed end, and only removes
   files whose numbers no manifest has given out. Afterward it removes none that the new one names.
+- No command takes a store past 200 tables, all of which a reader has to keep open.
 - `init` never replaces a manifest with a different one.
 
 ### Only tested
@@ -131,9 +132,9 @@ The proofs stop here:
   doubles an increment or loses an acknowledged write. Simulations try those at each file operation.
   Scripts kill real loads, flushes, merges and single writes, on values of every kind.
 - **Commands that run at the same time.** That the lock is held until the commit, and that they act
-  as if they took turns.
+  as if they took turns. That each keeps to one store, even if another takes its name.
 - That damage is reported, that a write doesn't read the key, that a chain is shortened to one
-  update of each kind, and that tables don't pile up.
+  update of each kind, and that writes leave far fewer than 200 tables.
 
 ### Checked as it runs
 The checksum of all that's read, and the order of the keys that are written to a table.

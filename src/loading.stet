@@ -5,6 +5,7 @@ import ./chains { Entry }
 import ./manifests
 import ./stored
 import ./syntax { Mistake }
+import ./tiers
 import ./writers { Settings, Writer }
 
 // Input is folded in memory in batches of this many times the log's limit.
@@ -45,10 +46,15 @@ fn Input.write_all(edit self, edit writer: Writer, take first: Batch, batch_byte
     syntax.parse_line never failed and (old @has_ended or io.Reader.read_line returned none)
   }
 
+  claim if succeeds {
+    writer.manifest.tables.size <= max(old writer.manifest.tables.size, tiers.max_tables)
+  }
+
   spec added = first.added
   writer.write(first)
   while not @has_ended {
     invariant stored.is_change(old writer.manifest, writer.manifest, added + parsed_entries())
+    invariant writer.manifest.tables.size <= max(old writer.manifest.tables.size, tiers.max_tables)
     invariant syntax.parse_line never failed
     invariant not @has_ended or old @has_ended or io.Reader.read_line returned none
 

@@ -208,6 +208,25 @@ test "writes that overflow the log merge tables as they pile up" with scenarios 
   })
 }
 
+test "a flush merges only when it would leave more than 200 tables" with scenarios {
+  with_store(List.filled(200, "add n 1").flat_map(add => [add, "flush"]), () => {
+    expect output_of("files").count("table") == 200
+
+    // If that merge fails, so does the flush.
+    run_all(["add n 1"])
+    files = output_of("files")
+    oldest = read_file_bytes("db/000002.table") else panic("it was flushed")
+    remove_file("db/000002.table")
+    expect run_command("db flush") == refusal(3, "000002.table is damaged or missing")
+    expect output_of("files") == files
+
+    write_file("db/000002.table", oldest)
+    run_all(["flush"])
+    expect output_of("files").count("table") == 1
+    expect output_of("get n") == "counter 201\n"
+  })
+}
+
 const two_tables_and_a_log: List<Text> = ["add n 1", "flush", "add n 10", "flush", "add n 100"]
 const merging_write = "--log-limit 0 add n 1000"
 

@@ -1,4 +1,5 @@
 // Decides when tables are merged without being asked.
+part proofs/tiers
 
 // A table is merged with all the newer ones once they're this many times its size together. So each
 // entry is rewritten a logarithmic number of times, and the number of tables stays logarithmic too.
@@ -12,11 +13,19 @@ pub fn first_due(sizes: [Int]) -> Size? {
   // A merge has at least two inputs, so merging until none is due comes to an end.
   claim if result is some(first) { first + 2 <= sizes.size }
 
+  // A merge is always due when there are too many tables, whatever their sizes.
+  claim if sizes.size > max_tables and are_file_sizes(sizes) { result is not none }
+
   for first in 0..sizes.size - 1 {
     if sizes[first + 1..].sum() >= growth * sizes[first] { return first }
   }
 
+  proof settled_tables_are_few(sizes)
   none
+}
+
+spec fn are_file_sizes(sizes: [Int]) -> Bool {
+  every size in sizes { 0 <= size <= Int.max_value() }
 }
 
 test first_due {

@@ -87,6 +87,9 @@ fn remove_file(folder: io.Folder, name: Str) { folder.remove(name, durable: fals
 pub fn Writer.write(edit self, take batch: Batch) {
   // The batch's entries count once each, after all that was there, whichever files they end up in.
   claim if succeeds { stored.is_change(old @manifest, @manifest, old batch.added) }
+  claim if succeeds {
+    @manifest.tables.size <= max(old @manifest.tables.size, tiers.max_tables)
+  }
 
   spec added = batch.added
   entries = batch.into_entries()
@@ -98,20 +101,31 @@ pub fn Writer.write(edit self, take batch: Batch) {
   }
 
   @flush_with(entries)
+  @merge_due()
+}
+
+fn Writer.merge_due(edit self) {
+  claim if succeeds { stored.is_change(old @manifest, @manifest, []) }
+  claim if succeeds { @manifest.tables.size <= tiers.max_tables }
+  claim @manifest.log == old @manifest.log
+
   while tiers.first_due(@manifest.tables.map(info => info.size())) is some(first) {
-    invariant stored.is_change(old @manifest, @manifest, added)
+    invariant stored.is_change(old @manifest, @manifest, [])
 
     @merge_newest(@manifest.tables.size - first)
   }
 }
 
-// Moves the log into a new table.
+// Moves the log into a new table. It only merges if there would be too many tables.
 pub fn Writer.flush(edit self) {
   claim if succeeds {
     stored.is_change(old @manifest, @manifest, []) and @manifest.log.size == 0
   }
 
+  claim if succeeds { @manifest.tables.size <= tiers.max_tables }
+
   if @manifest.log.size > 0 { @flush_with([]) }
+  if @manifest.tables.size > tiers.max_tables { @merge_due() }
 }
 
 // Moves the log into a new table, along with some newer entries.
