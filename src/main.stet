@@ -47,6 +47,9 @@ claim before writers.remove_file(_, name) {
       or (last manifests.load returned loaded and number >= loaded.next_number))
 }
 
+// A lock keeps out every other writer.
+claim before io.Folder.lock(_, _, is_shared) { not is_shared }
+
 // There's no other way to commit, or to change a file. A builder only writes a file that's new.
 claim never uses manifests.commit except [writers.change, manifests.create]
 

@@ -87,6 +87,14 @@ test "init leaves an existing store as it is" with scenarios {
   with_store(["add n 5", "init"], () => { expect output_of("get n") == "counter 5\n" })
 }
 
+test "an init doesn't undo a write that's made at the same time" with scenarios {
+  with_store(["add n 1"], () => {
+    write = each("db add n 10", "db --log-limit 0 add n 10")
+    (first, second) = each(("db init", write), (write, "db init"))
+    check_concurrent(first, second, reads: ["db get n"])
+  })
+}
+
 test "an interrupted write counts once or not at all" with scenarios {
   with_store(["add n 1"], () => check_all_or_nothing("db add n 10", reads: ["db get n"]))
 }
