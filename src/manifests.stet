@@ -97,6 +97,13 @@ pub fn open_to_edit(path: Path) -> io.Folder {
 }
 
 pub fn load(folder: io.Folder) -> Manifest {
+  // It gives what the manifest's file holds, and never makes one up.
+  claim if succeeds {
+    any io.Folder.read(_, name) returned contents {
+      name == manifest_name and decode(contents) == result
+    }
+  }
+
   claim if fails NoStore(_) { io.Folder.read failed io.Error { reason: :missing, .. } }
 
   saved = folder.read(manifest_name) catch io.Error { reason: :missing, .. } { fail NoStore {} }
@@ -107,8 +114,8 @@ pub fn load(folder: io.Folder) -> Manifest {
 // The caller has to hold the folder's lock, and to have synced the files that the manifest names.
 pub fn commit(folder: io.Folder, manifest: Manifest) {
   // Only a whole draft of this manifest is renamed into place, and that rename is durable.
-  claim before io.Folder.rename(_, from, _, durable) {
-    durable and any io.Folder.stage(_, _, saved, at) returned _ {
+  claim before io.Folder.rename(_, from, to, durable) {
+    durable and to == manifest_name and any io.Folder.stage(_, _, saved, at) returned _ {
       at == from and saved == encode(manifest)
     }
   }
