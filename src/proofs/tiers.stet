@@ -17,13 +17,13 @@ proof fn settled_tables_grow(sizes: [Int], count: Int) {
   if count > 1 { settled_tables_grow(sizes, count - 1) }
 }
 
-// The table beneath that many newer ones would have to be larger than any file.
 proof fn settled_tables_are_few(sizes: [Int]) {
   claim if are_file_sizes(sizes) and is_settled(sizes) { sizes.size <= max_tables }
 
   if are_file_sizes(sizes) and is_settled(sizes) and sizes.size > max_tables {
     settled_tables_grow(sizes, max_tables)
+
+    // The table beneath that many newer ones would have to be larger than any file.
     prove least_total(max_tables) > growth * Int.max_value()
-    prove sizes[sizes.size - max_tables..].sum() < growth * sizes[sizes.size - max_tables - 1]
   }
 }
