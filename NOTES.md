@@ -6,6 +6,19 @@
 - **What should a counter do when it outgrows 64 bits?** Here it stays exact. It neither wraps nor
   sticks at a limit.
 - **Should a tag set disappear with its last tag?** Here it stays, empty, until it's deleted.
+- **Should `load` need a sign that its input is complete?** Here it doesn't. If the program that feeds
+  it dies partway through `add n 1000`, it may commit `add n 10` and succeed. It could demand a final
+  line break, or a closing line.
+- **Should there be a way to repair a store?** Here there's none. One bad byte in the log stops every
+  read and flush. Writes don't read it, so they're still acknowledged until it's full, and can't be
+  read back either. A write could check the log first, at the cost of reading it.
+- **Should a writer give up waiting?** Here it never does. A `load` takes its turn after 4 MiB of
+  input, so if the program that feeds it then writes to the same store, both wait forever.
+- **Should a copy made of hard links (`cp -al`) be a store of its own?** Here it isn't. The two share a
+  log, so a write to one can cut off the other's, which then reports damage. A write could start a new
+  log whenever it finds bytes that it didn't commit.
+- **Should new files take the permissions of the old ones?** Here only the manifest does. Tables and
+  logs follow the writer's umask, so a store is kept private by its folder's permissions.
 
 ## Rules that must always hold
 1. A read gives what my operations give when they're applied one by one, in the order I wrote them.
@@ -26,12 +39,13 @@
 - `untag` on a missing key leaves an empty set.
 - Writers take turns, and wait as long as it takes, even for a merge or a long `load`. Readers never
   wait, and see the store as it was at one moment.
-- `load` skips blank lines, and shows nothing to readers until its input ends. It can't tell an input
-  that was cut short from one that's complete.
+- `load` skips blank lines, and shows nothing to readers until its input ends.
 - A merge that a write sets off is part of that write. If it fails, the write fails and changes nothing.
   The same goes for a `flush`.
 - Damage is reported by the command that reads it, and nothing repairs it. A `scan` may have printed
   some right lines before it stops.
+- The manifest alone says what's in the store. A folder that has lost it counts as no store, though
+  `init` refuses it. If an older one is put back by itself, the next write removes the newer files.
 - `init` on an existing store changes nothing. No other command creates a store.
 - A command keeps to the folder that it opened, even if that's moved or another store takes its name
   while the command runs or waits for its turn. DIR may be a symbolic link, but the files in it may not.

@@ -64,6 +64,9 @@ string.
 You don't have to flush or merge. A write that would take the log past 256 KiB (`--log-limit BYTES`)
 flushes it, and merges tables as they pile up.
 
+To back up a store that's in use, keep writers out while you copy it: `flock db cp -R db backup`.
+Don't use hard links for that.
+
 | Exit code | Meaning |
 |-|-|
 | 0 | It's done, and a write is on the disk |
@@ -72,6 +75,7 @@ flushes it, and merges tables as they pile up.
 | 3 | A file is damaged, or reading or writing failed. Nothing has changed |
 | 4 | The disk failed during the commit. As after a kill, the change was made whole or not at all |
 | 101 | The output couldn't be written |
+| 141 | The output's pipe was closed, as by `head` |
 
 ## How it works
 
