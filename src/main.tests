@@ -282,6 +282,22 @@ test "a load with a bad line changes nothing" with scenarios {
   })
 }
 
+fn cut_short(line_number: Int) -> CommandResult {
+  refusal(2, "line {line_number}: expected a line break, so the input may have been cut short")
+}
+
+test "a load refuses a last line that has no line break" with scenarios {
+  with_store([], () => {
+    whole = "put user:1 text keep\r\nadd n 1\n\n"
+    expect run_command("db load", input: whole) == CommandResult {}
+
+    expect run_command("db load", input: "add n 5\nadd n 10") == cut_short(2)
+    expect run_command("db load", input: "delete user:1") == cut_short(1)
+    expect run_command("db load", input: "add n 5\n  ") == cut_short(2)
+    expect output_of("scan") == "n counter 1\nuser:1 text keep\n"
+  })
+}
+
 test "a load doesn't take two halves of surrogate pairs for the same key" with scenarios {
   with_store([], () => {
     input = [`put "caf\udce9" text one`, `delete "caf\udce8"`].join("\n")
