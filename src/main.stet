@@ -47,6 +47,10 @@ claim before writers.remove_file(_, name) {
       or (last manifests.load returned loaded and number >= loaded.next_number))
 }
 
+// A line is only taken from the input once its line break has arrived, and nothing else is parsed.
+claim before io.Reader.read_line(reader, _) { reader.buffered().has('\n') }
+claim before syntax.parse_line(line) { last io.Reader.read_line returned taken and taken == line }
+
 // A lock keeps out every other writer.
 claim before io.Folder.lock(_, _, is_shared) { not is_shared }
 

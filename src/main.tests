@@ -298,6 +298,35 @@ test "a load refuses a last line that has no line break" with scenarios {
   })
 }
 
+// A line with no write is blank.
+data FeedLine { write: (Key, Write)?, is_crlf: Bool }
+type Feed = List<FeedLine> where 1 <= it.size <= 4
+
+test "wherever a feed is cut, a load does whole lines or nothing" (feed: Feed) with scenarios {
+  load = "db --log-limit {each(0, 1, 1000)} load"
+  with_store([], () => {
+    var plain = Model.new(), whole_lines = ""
+    for at, line in feed {
+      command = if line.write is some((key, write)) { model.command(key, write) } else { "  " }
+      text = command + if line.is_crlf { "\r\n" } else { "\n" }
+      for cut in 1..text.size {
+        input = concat([whole_lines, text.bytes[..cut]])
+        expect run_command(load, input: input) == cut_short(at + 1)
+      }
+
+      expect output_of("scan") == plain.scan()
+
+      whole_lines.add(text)
+      expect run_command(load, input: whole_lines) == CommandResult {}
+      for done in feed[..at + 1] {
+        if done.write is some((key, write)) { plain.write(key, write) }
+      }
+
+      expect output_of("scan") == plain.scan()
+    }
+  })
+}
+
 test "a load doesn't take two halves of surrogate pairs for the same key" with scenarios {
   with_store([], () => {
     input = [`put "caf\udce9" text one`, `delete "caf\udce8"`].join("\n")
