@@ -6,9 +6,6 @@
 - **What should a counter do when it outgrows 64 bits?** Here it stays exact. It neither wraps nor
   sticks at a limit.
 - **Should a tag set disappear with its last tag?** Here it stays, empty, until it's deleted.
-- **Should `load` need a sign that its input is complete?** Here it doesn't. If the program that feeds
-  it dies partway through `add n 1000`, it may commit `add n 10` and succeed. It could demand a final
-  line break, or a closing line.
 - **Should there be a way to repair a store?** Here there's none. One bad byte in the log stops every
   read and flush. Writes don't read it, so they're still acknowledged until it's full, and can't be
   read back either. A write could check the log first, at the cost of reading it.
@@ -28,6 +25,8 @@
 4. A write that was acknowledged is kept. One that was interrupted is kept whole or not at all.
 5. Commands that run at the same time don't lose each other's writes, or see half of one.
 6. A damaged file is reported. It never gives me a wrong value.
+7. `load` never carries out a line that it didn't get to the end of, and a refused load changes
+   nothing.
 
 ## Other rules that a user would notice
 - Keys, texts, tags and items are UTF-8, may be empty, and have no size limit. Keys and tags are
@@ -39,7 +38,8 @@
 - `untag` on a missing key leaves an empty set.
 - Writers take turns, and wait as long as it takes, even for a merge or a long `load`. Readers never
   wait, and see the store as it was at one moment.
-- `load` skips blank lines, and shows nothing to readers until its input ends.
+- `load` skips blank lines, and shows nothing to readers until its input ends. It skips a byte-order
+  mark at the start too, but input that's only that mark is a line with no line break.
 - A merge that a write sets off is part of that write. If it fails, the write fails and changes nothing.
   The same goes for a `flush`.
 - Damage is reported by the command that reads it, and nothing repairs it. A `scan` may have printed

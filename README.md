@@ -61,6 +61,11 @@ An update to a missing key starts from zero or empty. An update to a value of an
 effect. In `load` and in output, a word that's empty or has spaces, quotes or line breaks is a JSON
 string.
 
+Every line of a `load` has to end with LF or CRLF. If the last one doesn't, the program that fed it
+may have died, so the whole load is refused. But input that stops exactly between two lines can't be
+told from a whole one, and is accepted. If that matters, write the input to a file, and load it once
+its program has succeeded.
+
 You don't have to flush or merge. A write that would take the log past 256 KiB (`--log-limit BYTES`)
 flushes it, and merges tables as they pile up.
 
@@ -117,7 +122,7 @@ The claims compare the code with the plain definitions in src/meaning.stet.
 **Commits.** These are about the calls that a command makes, and their order.
 - A write, `load`, flush or merge takes the lock before it loads the manifest. It commits at most
   once, and succeeds exactly when that commit does. A `load` doesn't commit after a bad line, or
-  before its input ends.
+  before it has used all of its input. It only takes a line once that line's break has arrived.
 - Each new table, its name and any new bytes in the log are synced before the commit, which renames a
   whole manifest into place. A manifest reads back as it was written.
 - Until then, the command only writes new files or past the log's committed end, and only removes
@@ -129,8 +134,8 @@ The claims compare the code with the plain definitions in src/meaning.stet.
 The proofs stop here:
 - **The formats of tables and logs,** which is that proviso. Generated entries of every kind are
   written and read back, and a script tries large stores, keys and values.
-- **Reading lines, parsing and printing,** and which function each command calls. Whole runs are
-  compared with a plain model.
+- **Splitting lines, parsing and printing,** and which function each command calls. Whole runs are
+  compared with a plain model, and so are feeds that are cut at every byte.
 - **That commands succeed.** The proofs allow any of them to fail, or never to end.
 - **Crashes.** That the order above is enough, so that a kill, a power cut or a failing disk never
   doubles an increment or loses an acknowledged write. Simulations try those at each file operation.

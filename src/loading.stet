@@ -22,9 +22,7 @@ pub fn load(folder: Path, settings: Settings, take reader: io.Reader) {
   claim before manifests.commit(_, manifest) { stored.is_loaded_plus(manifest, parsed_entries()) }
 
   // It doesn't commit before the input has ended, or after a bad line.
-  claim before manifests.commit(_, _) {
-    io.Reader.read_line returned none and syntax.parse_line never failed
-  }
+  claim before manifests.commit(_, _) { has_used_all_input() and syntax.parse_line never failed }
 
   batch_bytes = logs_per_batch * settings.log_limit
   var input = Input { reader }
@@ -43,7 +41,7 @@ fn Input.write_all(edit self, edit writer: Writer, take first: Batch, batch_byte
   }
 
   claim if succeeds {
-    syntax.parse_line never failed and (old @has_ended or io.Reader.read_line returned none)
+    syntax.parse_line never failed and (old @has_ended or has_used_all_input())
   }
 
   claim if succeeds {
@@ -56,7 +54,7 @@ fn Input.write_all(edit self, edit writer: Writer, take first: Batch, batch_byte
     invariant stored.is_change(old writer.manifest, writer.manifest, added + parsed_entries())
     invariant writer.manifest.tables.size <= max(old writer.manifest.tables.size, tiers.max_tables)
     invariant syntax.parse_line never failed
-    invariant not @has_ended or old @has_ended or io.Reader.read_line returned none
+    invariant not @has_ended or old @has_ended or has_used_all_input()
 
     spec earlier = added + parsed_entries()
     batch = @read_batch(batch_bytes)
@@ -72,18 +70,19 @@ fn Input.read_batch(edit self, batch_bytes: Int) -> Batch {
     identical(result.added, parsed_entries()) and syntax.parse_line never failed
   }
 
-  claim if @has_ended and not old @has_ended { io.Reader.read_line returned none }
+  claim if @has_ended and not old @has_ended { has_used_all_input() }
 
   var batch = Batch.of([])
   start = @reader.position()
   while @reader.position() - start <= batch_bytes {
     invariant identical(batch.added, parsed_entries()) and syntax.parse_line never failed
 
-    line = @reader.read_line() else {
+    if not @wait_for_line() {
       @has_ended = true
       break
     }
 
+    line = @reader.read_line() else panic("a whole line is buffered")
     @line_number += 1
     parsed = syntax.parse_line(line) catch mistake {
       fail BadLine { number: @line_number, mistake }
@@ -93,6 +92,27 @@ fn Input.read_batch(edit self, batch_bytes: Int) -> Batch {
   }
 
   batch
+}
+
+// Reads until the next line is buffered with its line break, which `read_line` would do without.
+// Returns false if the input ends between two lines.
+fn Input.wait_for_line(edit self) -> Bool {
+  var searched = 0
+  while @reader.fill(searched + 1) > searched {
+    if @reader.buffered()[searched..].has('\n') { return true }
+    searched = @reader.buffered().size
+  }
+
+  if searched > 0 {
+    fail BadLine { number: @line_number + 1, mistake: :cut_short }
+  }
+
+  false
+}
+
+// The reader was asked for more, and had not even one byte left.
+spec fn has_used_all_input() -> Bool {
+  any io.Reader.fill(_, wanted) returned left { wanted > 0 and left == 0 }
 }
 
 // The entries of the lines that have been parsed so far.

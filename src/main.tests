@@ -4,7 +4,7 @@ import sim
 import tasks
 import server/scenarios {
   power_loss, CommandResult, check_all_or_nothing, check_concurrent, main_host, read_file_bytes,
-  remove_file, run_command, write_file,
+  remove_file, run_command, start_command, write_file,
 }
 import ./model { Key, Model, Write }
 
@@ -28,6 +28,8 @@ fn output_of(command: Str) -> Text {
   expect result.exit_code == 0 and result.stderr == ""
   result.stdout
 }
+
+fn as_input(lines: [Text]) -> Text { lines.map(line => "{line}\n").join("") }
 
 fn stored_names() -> List<Text> { main_host().run_function(() => io.list_names("db")) }
 
@@ -262,7 +264,7 @@ test "a write changes nothing if the merge that it sets off fails" with scenario
   })
 }
 
-const bulk_input = "add n 10\n\ntag s \"a b\" c\r\nadd n 100\nuntag s c\npush l 1 x y"
+const bulk_input = "add n 10\n\ntag s \"a b\" c\r\nadd n 100\nuntag s c\npush l 1 x y\n"
 
 test "a load does each line in order, in one batch or in many" with scenarios {
   with_store(["add n 1"], () => {
@@ -275,7 +277,7 @@ test "a load does each line in order, in one batch or in many" with scenarios {
 test "a load with a bad line changes nothing" with scenarios {
   with_store(["add n 1"], () => {
     limit = each(0, 1, 1000)
-    expect run_command("db --log-limit {limit} load", input: "{bulk_input}\npush l 0 z\n")
+    expect run_command("db --log-limit {limit} load", input: "{bulk_input}push l 0 z\n")
       == refusal(2, "line 7: a list's limit has to be at least 1")
     expect output_of("scan") == "n counter 1\n"
     expect stored_names() == ["000001.log", "manifest"]
@@ -295,6 +297,37 @@ test "a load refuses a last line that has no line break" with scenarios {
     expect run_command("db load", input: "delete user:1") == cut_short(1)
     expect run_command("db load", input: "add n 5\n  ") == cut_short(2)
     expect output_of("scan") == "n counter 1\nuser:1 text keep\n"
+  })
+}
+
+test "a bad line is reported before a later one that was cut short" with scenarios {
+  with_store([], () => {
+    expect run_command("db load", input: "add n 1\nadd n x\nadd n 1")
+      == refusal(2, "line 2: expected a whole number that fits in 64 bits")
+  })
+}
+
+test "a load takes empty input, and a byte-order mark before a whole line" with scenarios {
+  with_store([], () => {
+    expect run_command("db load") == CommandResult {}
+    expect run_command("db load", input: "\u{feff}add n 1\n") == CommandResult {}
+    expect run_command("db load", input: "\u{feff}add n 10") == cut_short(1)
+    expect run_command("db load", input: "\u{feff}") == cut_short(1)
+    expect output_of("scan") == "n counter 1\n"
+  })
+}
+
+test "a load waits for the rest of a line that arrives in pieces" with scenarios {
+  with_store([], () => {
+    load = start_command("db load")
+    for piece in ["add n 10", "00\r", "\nadd", " n 1", "\n"] {
+      load.type_text(piece)
+      expect load.wait_for_exit(1s) is none
+    }
+
+    load.close_input()
+    expect load.wait_for_exit(1s) == 0
+    expect output_of("get n") == "counter 1001\n"
   })
 }
 
@@ -329,7 +362,7 @@ test "wherever a feed is cut, a load does whole lines or nothing" (feed: Feed) w
 
 test "a load doesn't take two halves of surrogate pairs for the same key" with scenarios {
   with_store([], () => {
-    input = [`put "caf\udce9" text one`, `delete "caf\udce8"`].join("\n")
+    input = as_input([`put "caf\udce9" text one`, `delete "caf\udce8"`])
     expect run_command("db load", input: input)
       == refusal(2, "line 1: a quoted word has to be a JSON string of whole characters")
   })
@@ -383,7 +416,7 @@ test "reads match a plain model, however the files are merged" (rounds: Rounds) 
       commands = writes.map(((key, write)) => model.command(key, write))
       option = "--log-limit {round.log_limit}"
       if round.as_load {
-        expect run_command("db {option} load", input: commands.join("\n")) == CommandResult {}
+        expect run_command("db {option} load", input: as_input(commands)) == CommandResult {}
       } else {
         run_all(commands.map(command => "{option} {command}"))
       }
@@ -416,7 +449,7 @@ test "a merge in rounds matches a plain model, whatever lies beneath" (seed: u64
     for _ in 0..beneath + merged {
       writes = List.filled_by(6, _ => model.random_write(edit rng))
       for (key, write) in writes { plain.write(key, write) }
-      input = writes.map(((key, write)) => model.command(key, write)).join("\n")
+      input = as_input(writes.map(((key, write)) => model.command(key, write)))
       expect run_command("db load", input: input) == CommandResult {}
       run_all(["flush"])
     }

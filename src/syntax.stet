@@ -11,6 +11,7 @@ pub table Mistake   | message: Str {
   unknown_kind      | "expected counter, text, tags or list"
   bad_number        | "expected a whole number that fits in 64 bits"
   bad_limit         | "a list's limit has to be at least 1"
+  cut_short         | "expected a line break, so the input may have been cut short"
 }
 
 // Reads a line such as `add hits 5`. Returns none if it's blank.

@@ -41,6 +41,14 @@ for count in 2 1000; do
   "$PROGRAM" mixed scan | cmp - expected
 done
 
+# The same input without its last line break. None of it counts, though it has filled many tables.
+cksum mixed/* > before
+code=0
+head -c -1 operations | "$PROGRAM" mixed load 2> errors || code=$?
+[ "$code" = 2 ]
+grep -q 'line 2000000: .*line break' errors
+cksum mixed/* | cmp - before
+
 # One set and one list, each of half a million items.
 "$PROGRAM" hot init
 seq 600000 | awk '{ print "tag set", $1; print "push list 500000", $1 }' | "$PROGRAM" hot load
