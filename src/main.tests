@@ -556,6 +556,15 @@ test "a write isn't acknowledged if the log has been cut" with scenarios {
   })
 }
 
+test "a write isn't acknowledged if the log has been written over" with scenarios {
+  with_store(["add n 1"], () => {
+    write_file("db/000001.log", "x".repeat(200))
+    damaged = refusal(3, "000001.log is damaged or missing")
+    expect run_command("db add m 5") == damaged
+    expect run_command("db load", input: "add m 5\n") == damaged
+  })
+}
+
 test "whatever fails, each increment is counted as its exit code says" with scenarios {
   with_store(two_tables_and_a_log + ["put n counter 0"], () => {
     // Each command adds to its own decimal digit. They run at the same time as a merge.
