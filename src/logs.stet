@@ -6,6 +6,7 @@ import io
 import ./chains { Entry }
 import ./manifests { Damaged, LogExtent }
 import ./records
+import ./stored
 
 // Returns none as soon as the entries take more than `room` bytes.
 fn encode(entries: [Entry], room: Int) -> List<u8>? {
@@ -26,6 +27,9 @@ pub fn append(folder: io.Folder, log: LogExtent, entries: [Entry], limit: Size) 
     io.Appender.add returned _
       and after io.Appender.add(_, _) returned _ { io.Appender.sync returned _ }
   }
+
+  // It never adds to a damaged log, since nothing in that can be read.
+  claim if succeeds and result is some(longer) { longer == log or stored.is_found_intact(log) }
 
   // It keeps what was committed, and adds to exactly that.
   claim before io.Appender.cut_to(_, size) { size == log.size }

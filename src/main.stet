@@ -37,6 +37,12 @@ claim before logs.append(_, log, _, _) {
   last manifests.load returned loaded and log.is_past(loaded)
 }
 
+// A commit only adds to the log, or replaces it, if this command has found it undamaged.
+claim before manifests.commit(_, manifest) {
+  manifest == manifests.Manifest {}
+    or (last manifests.load returned loaded and stored.is_log_checked_since(loaded, manifest))
+}
+
 // Until a commit has succeeded, only files that no manifest has named yet are removed. After it,
 // none that it names is. A commit that failed may still count, so nothing is removed after that.
 claim before writers.remove_file(_, name) {

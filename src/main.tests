@@ -565,6 +565,55 @@ test "a write isn't acknowledged if the log has been written over" with scenario
   })
 }
 
+type Damage = flipped(at: Size, bit: u8) | cut(at: Size) | removed
+
+// Damages what a file holds. If `torn` bytes can follow that without hiding a cut, they do.
+fn damage_file(path: Str, damage: Damage, torn: [u8]) {
+  var contents = read_file_bytes(path) else panic("the store has this file")
+  match damage {
+    :flipped(at, bit) => {
+      contents[at % contents.size] ^= u8(1) << (bit % 8)
+      write_file(path, concat([contents, torn]))
+    }
+    :cut(at) => write_file(path, contents[..at % contents.size])
+    :removed => remove_file(path)
+  }
+}
+
+data Attempt { key: Key, write: Write, as_load: Bool, overflows_log: Bool }
+
+fn Attempt.run(self) -> CommandResult {
+  start = if @overflows_log { "db --log-limit 0" } else { "db" }
+  command = model.command(@key, @write)
+  if @as_load {
+    return run_command("{start} load", input: as_input([command]))
+  }
+
+  run_command("{start} {command}")
+}
+
+test "a write to a damaged log changes nothing" (attempt: Attempt, damage: Damage) with scenarios {
+  with_store(["add n 1", "flush", "add n 10", "tag s a"], () => {
+    damage_file("db/000003.log", damage, torn: each("", "torn"))
+    files = files_in("db")
+    expect attempt.run() == refusal(3, "000003.log is damaged or missing")
+    expect files_in("db") == files
+  })
+}
+
+test "bytes past the log's end aren't damage" (attempt: Attempt, torn: List<u8>) with scenarios {
+  with_store(["add a 1"], () => {
+    log = read_file_bytes("db/000001.log") else panic("it was written")
+    write_file("db/000001.log", concat([log, torn]))
+    expect attempt.run() == CommandResult {}
+
+    var plain = Model.new()
+    plain.write(:a, :add(1))
+    plain.write(attempt.key, attempt.write)
+    expect output_of("scan") == plain.scan()
+  })
+}
+
 test "whatever fails, each increment is counted as its exit code says" with scenarios {
   with_store(two_tables_and_a_log + ["put n counter 0"], () => {
     // Each command adds to its own decimal digit. They run at the same time as a merge.

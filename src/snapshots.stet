@@ -61,6 +61,8 @@ fn open_files(folder: io.Folder, manifest: Manifest) -> Snapshot {
   }
 
   tables = manifest.tables.map(info => Table.open(folder, info))
+  prove tables.map(table => table.info) == manifest.tables
+
   Snapshot { log: logs.read(folder, manifest.log), tables }
 }
 

@@ -4,6 +4,8 @@
 // that agree with all that this call read and wrote, …", and tests show that the formats do agree.
 part proofs/stored
 
+import crc
+import io
 import ./chains { Entry }
 import ./logs
 import ./manifests { LogExtent, Manifest, TableInfo }
@@ -77,9 +79,29 @@ pub spec fn is_synced_since(was: Manifest, now: Manifest) -> Bool {
       or any logs.append(_) returned made { made == now.log })
 }
 
+// A call so far has read all of this extent from the log's file, and it had the right checksum.
+pub spec fn is_found_intact(log: LogExtent) -> Bool {
+  log.size == 0 or any io.Folder.open(_, name) returned opened {
+    name == log.name() and any io.File.read_exact(file, at, size) returned found {
+      file.name == opened.name
+        and at == 0
+        and size == log.size
+        and found is some(encoded)
+        and crc.crc32c(0, encoded) == log.checksum
+    }
+  }
+}
+
+pub spec fn is_log_checked_since(was: Manifest, now: Manifest) -> Bool {
+  now.log == was.log or is_found_intact(was.log)
+}
+
 // What each step of a change owes: `now` could be committed in place of `was`.
 pub spec fn is_change(was: Manifest, now: Manifest, entries: [Entry]) -> Bool {
-  adds_entries(was, now, entries) and is_synced_since(was, now) and now.follows(was)
+  adds_entries(was, now, entries)
+    and is_synced_since(was, now)
+    and is_log_checked_since(was, now)
+    and now.follows(was)
 }
 
 // What a command owes when it commits this manifest.
