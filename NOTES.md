@@ -7,8 +7,7 @@
   sticks at a limit.
 - **Should a tag set disappear with its last tag?** Here it stays, empty, until it's deleted.
 - **Should there be a way to repair a store?** Here there's none. One bad byte in the log stops every
-  read and flush. Writes don't read it, so they're still acknowledged until it's full, and can't be
-  read back either. A write could check the log first, at the cost of reading it.
+  read, write and flush.
 - **Should a writer give up waiting?** Here it never does. A `load` takes its turn after 4 MiB of
   input, so if the program that feeds it then writes to the same store, both wait forever.
 - **Should a copy made of hard links (`cp -al`) be a store of its own?** Here it isn't. The two share a
@@ -27,6 +26,7 @@
 6. A damaged file is reported. It never gives me a wrong value.
 7. `load` never carries out a line that it didn't get to the end of, and a refused load changes
    nothing.
+8. A write is never acknowledged into a log that was already damaged when its turn came.
 
 ## Other rules that a user would notice
 - Keys, texts, tags and items are UTF-8, may be empty, and have no size limit. Keys and tags are
@@ -44,6 +44,8 @@
   The same goes for a `flush`.
 - Damage is reported by the command that reads it, and nothing repairs it. A `scan` may have printed
   some right lines before it stops.
+- A `load` with no writes in it adds nothing to the log, so it only notices one that's too short or
+  missing. `merge`, `init` and `files` don't look at the log.
 - The manifest alone says what's in the store. A folder that has lost it counts as no store, though
   `init` refuses it. If an older one is put back by itself, the next write removes the newer files.
 - `init` on an existing store changes nothing. No other command creates a store.

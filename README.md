@@ -69,6 +69,9 @@ its program has succeeded.
 You don't have to flush or merge. A write that would take the log past 256 KiB (`--log-limit BYTES`)
 flushes it, and merges tables as they pile up.
 
+A write or a `load` checks the log before it adds to it. If the log is damaged, it exits with 3 and
+changes nothing. It reads no table unless it merges, so it may not notice a damaged one.
+
 To back up a store that's in use, keep writers out while you copy it: `flock db cp -R db backup`.
 Don't use hard links for that.
 
@@ -127,6 +130,9 @@ The claims compare the code with the plain definitions in src/meaning.stet.
   whole manifest into place. A manifest reads back as it was written.
 - Until then, the command only writes new files or past the log's committed end, and only removes
   files whose numbers no manifest has given out. Afterward it removes none that the new one names.
+- A commit only adds to the log, or replaces it, if the command has read all that was committed to
+  that log and found the checksum that the manifest gives.
+- A write or a `load` opens a table only to merge it, and decodes the log only to flush it.
 - No command takes a store past 200 tables, all of which a reader has to keep open.
 - `init` never replaces a manifest with a different one.
 
@@ -142,8 +148,10 @@ The proofs stop here:
   Scripts kill real loads, flushes, merges and single writes, on values of every kind.
 - **Commands that run at the same time.** That the lock is held until the commit, and that they act
   as if they took turns. That each keeps to one store, even if another takes its name.
-- That damage is reported, that a write doesn't read the key, that a chain is shortened to one
-  update of each kind, and that writes leave far fewer than 200 tables.
+- **Damage.** That it's reported, that a writer checks the log after its wait for the lock, and that
+  bytes past the log's committed end aren't taken for damage.
+- That a chain is shortened to one update of each kind, and that writes leave far fewer than 200
+  tables.
 
 ### Checked as it runs
 The checksum of all that's read, and the order of the keys that are written to a table.

@@ -2,9 +2,11 @@
 import io
 import ./batches { Batch }
 import ./chains { Entry }
+import ./logs
 import ./manifests
 import ./stored
 import ./syntax { Mistake }
+import ./tables
 import ./tiers
 import ./writers { Settings, Writer }
 
@@ -23,6 +25,10 @@ pub fn load(folder: Path, settings: Settings, take reader: io.Reader) {
 
   // It doesn't commit before the input has ended, or after a bad line.
   claim before manifests.commit(_, _) { has_used_all_input() and syntax.parse_line never failed }
+
+  // Like a single write, it looks up no key.
+  claim never uses tables.Table.open except [Writer.merge_from]
+  claim never uses logs.read except [Writer.flush_with]
 
   batch_bytes = logs_per_batch * settings.log_limit
   var input = Input { reader }

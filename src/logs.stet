@@ -1,5 +1,6 @@
 // The log holds the newest entries, one after another in the order that they were written. Its size
-// and checksum are in the manifest, so a write never reads it, and a torn end can't pass for data.
+// and checksum are in the manifest, so a write can check it without decoding it, and a torn end
+// can't pass for data.
 import bytes
 import crc
 import io
@@ -40,6 +41,10 @@ pub fn append(folder: io.Folder, log: LogExtent, entries: [Entry], limit: Size) 
   }
 
   encoded = try encode(entries, room: limit - log.size)
+
+  // This comes before the appender, which would make a missing file.
+  if not encoded.is_empty() { fail_if_damaged(folder, log) }
+
   var appender = folder.open_appender(log.name())
   if appender.size < log.size { fail Damaged { name: log.name() } }
 
@@ -51,10 +56,20 @@ pub fn append(folder: io.Folder, log: LogExtent, entries: [Entry], limit: Size) 
 
 // Returns the entries, oldest first.
 pub fn read(folder: io.Folder, log: LogExtent) -> List<Entry> {
+  encoded = read_committed(folder, log)
+  records.decode<Entry>(encoded, log.checksum) else fail Damaged { name: log.name() }
+}
+
+fn fail_if_damaged(folder: io.Folder, log: LogExtent) {
+  if crc.crc32c(0, read_committed(folder, log)) != log.checksum {
+    fail Damaged { name: log.name() }
+  }
+}
+
+fn read_committed(folder: io.Folder, log: LogExtent) -> List<u8> {
   if log.size == 0 { return [] }  // The file is made by the first append.
 
   damaged = Damaged { name: log.name() }
   file = folder.open(log.name()) catch io.Error { reason: :missing, .. } { fail damaged }
-  encoded = file.read_exact(0, log.size) else fail damaged
-  records.decode<Entry>(encoded, log.checksum) else fail damaged
+  file.read_exact(0, log.size) else fail damaged
 }

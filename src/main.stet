@@ -151,6 +151,10 @@ fn write(folder: Path, settings: Settings, arguments: [Text]) {
     last syntax.parse_operation returned parsed and stored.is_loaded_plus(manifest, [parsed])
   }
 
+  // It doesn't look up its key. It only opens a table to merge, or decodes the log to flush.
+  claim never uses tables.Table.open except [writers.Writer.merge_from]
+  claim never uses logs.read except [writers.Writer.flush_with]
+
   entry = syntax.parse_operation(arguments.map(argument => exact_text(argument)))
   writers.change(folder, settings, (edit writer) => writer.write(Batch.of([entry])))
 }

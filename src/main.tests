@@ -1,4 +1,5 @@
 // These tests run the real main on a simulated machine.
+import crc
 import random
 import sim
 import tasks
@@ -534,17 +535,30 @@ test "a store that has lost its manifest isn't taken for a new one" with scenari
   })
 }
 
-test "a write doesn't read the log or the tables" with scenarios {
+// Gives the log these contents, and the manifest their checksum.
+fn replace_log(contents: [u8]) {
+  main_host().run_function(() => {
+    folder = manifests.open_to_edit("db")
+    var manifest = manifests.load(folder)
+    folder.save(manifest.log.name(), contents)
+    manifest.log.checksum = crc.crc32c(0, contents)
+    manifests.commit(folder, manifest)
+  })
+}
+
+test "a write doesn't decode the log or read the tables" with scenarios {
   with_store(["add n 1", "flush", "add n 10"], () => {
     table = read_file_bytes("db/000002.table") else panic("it was flushed")
     log = read_file_bytes("db/000003.log") else panic("it was written")
+    replace_log(List.filled(log.size, u8(0xff)))
+    expect run_command("db get n") == refusal(3, "000003.log is damaged or missing")
+
     remove_file("db/000002.table")
-    write_file("db/000003.log", List.filled(log.size, u8(0)))
-    run_all(["add n 100"])
+    expect run_command(each("db add n 100", "db load"), input: "add n 100\n") == CommandResult {}
 
     longer = read_file_bytes("db/000003.log") else panic("it was written")
     write_file("db/000002.table", table)
-    write_file("db/000003.log", concat([log, longer[log.size..]]))
+    replace_log(concat([log, longer[log.size..]]))
     expect output_of("get n") == "counter 111\n"
   })
 }
@@ -598,6 +612,35 @@ test "a write to a damaged log changes nothing" (attempt: Attempt, damage: Damag
     files = files_in("db")
     expect attempt.run() == refusal(3, "000003.log is damaged or missing")
     expect files_in("db") == files
+  })
+}
+
+test "a damaged log stops a load at its first write, but not a command with none" with scenarios {
+  with_store(two_tables_and_a_log, () => {
+    damage_file("db/000005.log", :flipped(0, 0), torn: "")
+    load = "db --log-limit 40 load"
+    blank_batches = "\n".repeat(2000)
+    expect run_command(load, input: "{blank_batches}add n 1\n")
+      == refusal(3, "000005.log is damaged or missing")
+
+    expect run_command(load, input: blank_batches) == CommandResult {}
+    run_all(["load", "merge", "init"])
+    expect run_command("db get n") == refusal(3, "000005.log is damaged or missing")
+  })
+}
+
+test "writers notice damage that was done while they waited for their turn" with scenarios {
+  with_store(["add n 1"], () => {
+    // With this limit, one blank line makes a load take its turn.
+    holder = start_command("db --log-limit 0 load")
+    holder.type_text("\n")
+    expect holder.wait_for_exit(1s) is none
+
+    waiting = [start_command("db add n 10"), start_command("db add m 5")]
+    for writer in waiting { expect writer.wait_for_exit(1s) is none }
+    damage_file("db/000001.log", :flipped(0, 0), torn: "")
+    holder.close_input()
+    for writer in waiting { expect writer.wait_for_exit(1m) == 3 }
   })
 }
 

@@ -49,6 +49,18 @@ head -c -1 operations | "$PROGRAM" mixed load 2> errors || code=$?
 grep -q 'line 2000000: .*line break' errors
 cksum mixed/* | cmp - before
 
+# A nearly full log takes a write, but not once its last byte has been changed.
+"$PROGRAM" full init
+seq 13000 | awk '{ print "add", $1, 1 }' | "$PROGRAM" full load
+"$PROGRAM" full add n 1
+size=$(wc -c < full/000001.log)
+[ "$size" -gt 230000 ]
+printf x | dd of=full/000001.log bs=1 seek=$((size - 1)) conv=notrunc status=none
+code=0
+"$PROGRAM" full add n 1 2> errors || code=$?
+[ "$code" = 3 ]
+grep -q '000001.log is damaged' errors
+
 # One set and one list, each of half a million items.
 "$PROGRAM" hot init
 seq 600000 | awk '{ print "tag set", $1; print "push list 500000", $1 }' | "$PROGRAM" hot load
