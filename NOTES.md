@@ -1,20 +1,7 @@
 # Notes
 
 ## Open questions about the spec
-- **What should an operation do to a value of another kind,** such as `add` on a tag set? A write
-  doesn't read, so it can't be refused. Here it has no effect, and the value stays as it was.
-- **What should a counter do when it outgrows 64 bits?** Here it stays exact. It neither wraps nor
-  sticks at a limit.
-- **Should a tag set disappear with its last tag?** Here it stays, empty, until it's deleted.
-- **Should there be a way to repair a store?** Here there's none. One bad byte in the log stops every
-  read, write and flush.
-- **Should a writer give up waiting?** Here it never does. A `load` takes its turn after 4 MiB of
-  input, so if the program that feeds it then writes to the same store, both wait forever.
-- **Should a copy made of hard links (`cp -al`) be a store of its own?** Here it isn't. The two share a
-  log, so a write to one can cut off the other's, which then reports damage. A write could start a new
-  log whenever it finds bytes that it didn't commit.
-- **Should new files take the permissions of the old ones?** Here only the manifest does. Tables and
-  logs follow the writer's umask, so a store is kept private by its folder's permissions.
+None.
 
 ## Rules that must always hold
 1. A read gives what my operations give when they're applied one by one, in the order I wrote them.
@@ -33,21 +20,29 @@
   printed in byte order, and lists oldest first. `load` refuses an escape for half a character,
   such as `"\ud83d"`.
 - An amount, and a counter that's given to `put`, has to fit in 64 bits. Only their sum can be larger.
+  It stays exact, and neither wraps nor sticks at a limit.
+- An update to a value of another kind, such as `add` on a tag set, succeeds and has no effect.
 - A list's limit belongs to each push, and isn't remembered. A limit of 0 is refused, since someone
   who took it for "no limit" would lose the list.
-- `untag` on a missing key leaves an empty set.
-- Writers take turns, and wait as long as it takes, even for a merge or a long `load`. Readers never
+- An emptied tag set stays until it's deleted. `untag` on a missing key leaves an empty set.
+- Writers take turns, and never give up waiting, even for a merge or a long `load`. Readers never
   wait, and see the store as it was at one moment.
 - `load` skips blank lines, and shows nothing to readers until its input ends. It skips a byte-order
   mark at the start too, but input that's only that mark is a line with no line break.
 - A merge that a write sets off is part of that write. If it fails, the write fails and changes nothing.
   The same goes for a `flush`.
-- Damage is reported by the command that reads it, and nothing repairs it. A `scan` may have printed
-  some right lines before it stops.
+- Damage is reported by the command that reads it. A `scan` may have printed some right lines before
+  it stops.
+- Nothing repairs a store. A damaged one is restored from a backup.
 - A `load` with no writes in it adds nothing to the log, so it only notices one that's too short or
   missing. `merge`, `init` and `files` don't look at the log.
 - The manifest alone says what's in the store. A folder that has lost it counts as no store, though
   `init` refuses it. If an older one is put back by itself, the next write removes the newer files.
+  It takes them for a killed writer's drafts, which go even if the write is then refused.
 - `init` on an existing store changes nothing. No other command creates a store.
 - A command keeps to the folder that it opened, even if that's moved or another store takes its name
   while the command runs or waits for its turn. DIR may be a symbolic link, but the files in it may not.
+- A copy made of hard links (`cp -al`) isn't a store of its own. The two share a log, so a write to
+  one can damage the other.
+- A store is kept private by its folder's permissions. New tables and logs follow the writer's umask,
+  and only the manifest keeps the permissions that it had.

@@ -66,6 +66,10 @@ may have died, so the whole load is refused. But input that stops exactly betwee
 told from a whole one, and is accepted. If that matters, write the input to a file, and load it once
 its program has succeeded.
 
+The program that feeds a `load` mustn't itself write to that store. A `load` keeps other writers out
+once it has read 4 MiB (16 times the log's limit), and a writer never gives up waiting, so the two
+would wait for each other forever.
+
 You don't have to flush or merge. A write that would take the log past 256 KiB (`--log-limit BYTES`)
 flushes it, and merges tables as they pile up.
 
@@ -73,7 +77,10 @@ A write or a `load` checks the log before it adds to it. If the log is damaged, 
 changes nothing. It reads no table unless it merges, so it may not notice a damaged one.
 
 To back up a store that's in use, keep writers out while you copy it: `flock db cp -R db backup`.
-Don't use hard links for that.
+Don't use hard links for that. Nothing repairs a damaged store, so restore it from a backup.
+
+A store is kept private by its folder's permissions, as with `chmod 700 db`. Those of its files
+aren't enough, since new tables and logs follow the writer's umask.
 
 | Exit code | Meaning |
 |-|-|
