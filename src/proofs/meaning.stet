@@ -54,9 +54,11 @@ pub proof fn replacing_keeps_values(older: [Entry], a: [Entry], b: [Entry], newe
         == after_entries(:missing, older + b + newer, key, tag)
     }
   } by {
-    // On both sides, split off `newer` and then `older`, which leaves `a` against `b`.
+    // On both sides, split off `newer`.
     entries_join(:missing, older + a, newer, key, tag)
     entries_join(:missing, older + b, newer, key, tag)
+
+    // Then split off `older`, which leaves `a` against `b`.
     entries_join(:missing, older, a, key, tag)
     entries_join(:missing, older, b, key, tag)
   }
