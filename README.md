@@ -74,7 +74,9 @@ You don't have to flush or merge. A write that would take the log past 256 KiB (
 flushes it, and merges tables as they pile up.
 
 A write or a `load` checks the log before it adds to it. If the log is damaged, it exits with 3 and
-changes nothing. It reads no table unless it merges, so it may not notice a damaged one.
+changes nothing. It reads no table unless it merges, so it may not notice a damaged one. The check
+reads the whole log into memory. That takes about 0.2 ms at the default limit, and 1 ms for each MB
+if you raise it.
 
 To back up a store that's in use, keep writers out while you copy it: `flock db cp -R db backup`.
 Don't use hard links for that. Nothing repairs a damaged store, so restore it from a backup.
