@@ -14,6 +14,11 @@ None.
 7. `load` never carries out a line that it didn't get to the end of, and a refused load changes
    nothing.
 8. A write is never acknowledged into a log that was already damaged when its turn came.
+9. Unless I `seek`, each line of a feed up to its position has counted exactly once, in order, and no
+   later line has, however writes are killed, retried or run together.
+10. Only `seek` moves a position back.
+11. When a feed's write succeeds, the position and its writes are on the disk, even if every line was
+    skipped.
 
 ## Other rules that a user would notice
 - Keys, texts, tags and items are UTF-8, may be empty, and have no size limit. Keys and tags are
@@ -35,7 +40,8 @@ None.
   it stops.
 - Nothing repairs a store. A damaged one is restored from a backup.
 - A `load` with no writes in it adds nothing to the log, so it only notices one that's too short or
-  missing. `merge`, `init` and `files` don't look at the log.
+  missing. But a feed's write or `load` vouches for earlier lines too, so it refuses a damaged log
+  even if it takes none. `merge`, `init`, `files`, `seek`, `position` and `feeds` don't look at the log.
 - The manifest alone says what's in the store. A folder that has lost it counts as no store, though
   `init` refuses it. If an older one is put back by itself, the next write removes the newer files.
   It takes them for a killed writer's drafts, which go even if the write is then refused.
@@ -46,3 +52,7 @@ None.
   one can damage the other.
 - A store is kept private by its folder's permissions. New tables and logs follow the writer's umask,
   and only the manifest keeps the permissions that it had.
+- A feed's lines are skipped by its position when the writer's turn comes, and not when it started.
+- A feed's `load` only looks at its lines once it has its turn. So it may wait for other writers before
+  it refuses a bad line, and a gap is reported ahead of a bad line or a number that's too large.
+- A feed at position 0 is the same as one that was never used, so `seek NAME 0` forgets it.
