@@ -56,6 +56,9 @@ Each begins with `foldstore DIR`. Put `--` before a key or a text that starts wi
 | `flush` | Moves the log into a new table. If that makes more than 200, it merges some |
 | `merge [N]` | Merges the newest N tables, or all of them. It leaves the log alone |
 | `files` | Lists the tables, oldest first, and the log |
+| `position NAME` | Prints a feed's position, which is 0 for a new one |
+| `feeds` | Prints `NAME POSITION` for each feed that's past 0, in order |
+| `seek NAME POSITION` | Sets a feed's position, forward or back. It changes no value |
 
 An update to a missing key starts from zero or empty. An update to a value of another kind has no
 effect. In `load` and in output, a word that's empty or has spaces, quotes or line breaks is a JSON

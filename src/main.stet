@@ -5,7 +5,7 @@ import system
 import ./batches { Batch }
 import ./loading { BadLine }
 import ./logs
-import ./manifests { Damaged, NoStore, Uncertain }
+import ./manifests { Damaged, NoStore, Position, Uncertain }
 import ./snapshots { Snapshot }
 import ./stored
 import ./syntax { Mistake }
@@ -103,6 +103,9 @@ type Command =
   | flush  // move the log into a new table
   | merge(newest: TableCount?)  // merge that many of the newest tables into one, or all of them
   | files  // list the store's files, oldest first
+  | position(name: Text)  // print the number of the last line that was taken from a feed
+  | feeds  // print each feed whose position is above 0, with that position
+  | seek(name: Text, position: Position)  // set a feed's position, and change no value
 
 type OneOrMore = List<Text> where it.size > 0
 type TableCount = Int where it >= 1, "has to be at least 1"
@@ -135,6 +138,9 @@ fn run(folder: Path, settings: Settings, command: Command) -> Exit {
     :flush => flush(folder, settings)
     :merge(newest) => merge(folder, settings, newest else Int.max_value())
     :files => print_files(folder)
+    :position(name) => print_position(folder, exact_text(name))
+    :feeds => print_feeds(folder)
+    :seek(name, position) => seek(folder, settings, exact_text(name), position)
   }
 
   :success
@@ -173,6 +179,10 @@ fn merge(folder: Path, settings: Settings, count: TableCount) {
   writers.change(folder, settings, (edit writer) => writer.merge_newest(count))
 }
 
+fn seek(folder: Path, settings: Settings, feed: Str, position: Position) {
+  writers.change(folder, settings, (edit writer) => writer.set_position(feed, position))
+}
+
 fn print_values(folder: Path, prefix: Str) {
   Snapshot.open(folder).scan(prefix, (key, value) => {
     Console.print("{words.quote(key)} {syntax.show_value(value)}")
@@ -194,6 +204,17 @@ fn print_files(folder: Path) {
   }
 
   Console.print("log {manifest.log.number}: {manifest.log.size.with_noun("byte", "bytes")}")
+}
+
+fn print_position(folder: Path, feed: Str) {
+  Console.print("{manifests.load(manifests.open_to_read(folder)).position(feed)}")
+}
+
+fn print_feeds(folder: Path) {
+  manifest = manifests.load(manifests.open_to_read(folder))
+  for feed in manifest.positions.keys().sorted() {
+    Console.print("{words.quote(feed)} {manifest.position(feed)}")
+  }
 }
 
 fn report(exit: Exit, message: Str) -> u8 {

@@ -1,5 +1,6 @@
 // The manifest says which files, and how much of the log, make up the store. Every change ends by
-// renaming a new manifest into place, so whatever else is in the folder doesn't count.
+// renaming a new manifest into place, so whatever else is in the folder doesn't count. It has the
+// feeds' positions too, so that same rename moves a position along with its writes.
 import bytes { Bytes }
 import crc
 import io
@@ -11,10 +12,21 @@ pub data Manifest {
   // Once a manifest has named a file, its number is never used again.
   next_number: Size = 2,
   log: LogExtent = LogExtent { number: 1 },
-  tables: List<TableInfo> = [],  // oldest first
+  tables: List<TableInfo> = [],              // oldest first
+  positions: Map<Text, LineNumber> = Map(),  // A feed that's at 0 is left out.
 }
 
 pub Manifest is Bytes { is_saved = true }
+
+// A feed's lines are numbered from 1. Its position is the last that was taken, or 0.
+pub type LineNumber = Int where it >= 1, "has to be at least 1"
+pub type Position = Int where it >= 0, "can't be negative"
+
+pub fn Manifest.position(self, feed: Str) -> Position { @positions.get(feed) else 0 }
+
+pub fn Manifest.set_position(edit self, feed: Str, position: Position) {
+  if position == 0 { _ = @positions.swap_remove(feed) } else { @positions[feed] = position }
+}
 
 pub fn Manifest.take_number(edit self) -> Size {
   @next_number += 1

@@ -9,7 +9,7 @@ import io
 import ./batches { Batch }
 import ./chains { Entry }
 import ./logs
-import ./manifests { LogExtent, Manifest, TableInfo }
+import ./manifests { LogExtent, Manifest, Position, TableInfo }
 import ./meaning { State }
 import ./merges { Merger, Source }
 import ./stored { Files }
@@ -82,6 +82,10 @@ fn remove_unused(folder: io.Folder, manifest: Manifest, from: Size) {
 }
 
 fn remove_file(folder: io.Folder, name: Str) { folder.remove(name, durable: false) }
+
+pub fn Writer.set_position(edit self, feed: Str, position: Position) {
+  @manifest.set_position(feed, position)
+}
 
 // Records a batch. If that overflows the log, it also does any merges that are due.
 pub fn Writer.write(edit self, take batch: Batch) {
