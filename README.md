@@ -94,6 +94,7 @@ aren't enough, since new tables and logs follow the writer's umask.
 | 2 | The command or a line of input is wrong, or there's no store. Nothing has changed |
 | 3 | A file is damaged, or reading or writing failed. Nothing has changed |
 | 4 | The disk failed during the commit. As after a kill, the change was made whole or not at all |
+| 5 | There's a gap: `--from` is past the feed's next line. Nothing has changed |
 | 101 | The output couldn't be written |
 | 141 | The output's pipe was closed, as by `head` |
 

@@ -60,7 +60,7 @@ pub fn read(folder: io.Folder, log: LogExtent) -> List<Entry> {
   records.decode<Entry>(encoded, log.checksum) else fail Damaged { name: log.name() }
 }
 
-fn fail_if_damaged(folder: io.Folder, log: LogExtent) {
+pub fn fail_if_damaged(folder: io.Folder, log: LogExtent) {
   if crc.crc32c(0, read_committed(folder, log)) != log.checksum {
     fail Damaged { name: log.name() }
   }

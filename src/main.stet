@@ -3,9 +3,10 @@ import cli
 import io
 import system
 import ./batches { Batch }
+import ./feeds { Gap, Origin, PastLastNumber, Receipt }
 import ./loading { BadLine }
 import ./logs
-import ./manifests { Damaged, NoStore, Position, Uncertain }
+import ./manifests { Damaged, LineNumber, NoStore, Position, Uncertain }
 import ./snapshots { Snapshot }
 import ./stored
 import ./syntax { Mistake }
@@ -80,11 +81,23 @@ claim never uses files except [
 data Options {
   folder: cli.File,
   log_limit: u32 = 262_144,  // flush the log when it would grow past this size
+  feed: cli.AnyText?,        // the feed that a write or a load comes from, so that a retry is safe
+  from: LineNumber?,         // the number that its first line has in that feed
   command: Command,
 }
+  where (feed is none) == (from is none), "--feed and --from go together",
+    feed is none or command.can_have_feed(), "--feed and --from are only for writes and load"
 
 Options is cli.Cli {
-  folder as "DIR", log_limit as "--log-limit BYTES", command as "COMMAND"
+  folder as "DIR"
+  log_limit as "--log-limit BYTES"
+  feed as "--feed NAME"
+  from as "--from N"
+  command as "COMMAND"
+}
+
+fn Options.origin(self) -> Origin? {
+  Origin { feed: exact_text((try @feed).text()), first_line: try @from }
 }
 
 type Command =
@@ -107,6 +120,10 @@ type Command =
   | feeds  // print each feed whose position is above 0, with that position
   | seek(name: Text, position: Position)  // set a feed's position, and change no value
 
+fn Command.can_have_feed(self) -> Bool {
+  self is :add(..) | :append(..) | :tag(..) | :untag(..) | :push(..) | :put(..) | :delete(..)
+}
+
 type OneOrMore = List<Text> where it.size > 0
 type TableCount = Int where it >= 1, "has to be at least 1"
 
@@ -116,18 +133,19 @@ table Exit    | code: u8 {
   bad_request | 2
   failed      | 3
   uncertain   | 4
+  gap         | 5
 }
 
-fn run(folder: Path, settings: Settings, command: Command) -> Exit {
+fn run(folder: Path, settings: Settings, origin: Origin?, command: Command) -> Exit {
   match command {
     :init => manifests.create(folder)
-    :add(key, amount) => write(folder, settings, ["add", key, amount])
-    :append(key, text) => write(folder, settings, ["append", key, text])
-    :tag(key, tags) => write(folder, settings, ["tag", key] + tags)
-    :untag(key, tags) => write(folder, settings, ["untag", key] + tags)
-    :push(key, limit, items) => write(folder, settings, ["push", key, limit] + items)
-    :put(key, kind, contents) => write(folder, settings, ["put", key, kind] + contents)
-    :delete(key) => write(folder, settings, ["delete", key])
+    :add(key, amount) => write(folder, settings, origin, ["add", key, amount])
+    :append(key, text) => write(folder, settings, origin, ["append", key, text])
+    :tag(key, tags) => write(folder, settings, origin, ["tag", key] + tags)
+    :untag(key, tags) => write(folder, settings, origin, ["untag", key] + tags)
+    :push(key, limit, items) => write(folder, settings, origin, ["push", key, limit] + items)
+    :put(key, kind, contents) => write(folder, settings, origin, ["put", key, kind] + contents)
+    :delete(key) => write(folder, settings, origin, ["delete", key])
     :load => loading.load(folder, settings, io.stdin())
     :get(key) => {
       value = Snapshot.open(folder).get(exact_text(key)) else return :no_value
@@ -151,7 +169,15 @@ fn exact_text(argument: Str) -> Text {
   system.raw_name_bytes(argument).into_text() else fail Mistake.not_utf8
 }
 
-fn write(folder: Path, settings: Settings, arguments: [Text]) {
+fn write(folder: Path, settings: Settings, origin: Origin?, arguments: [Text]) {
+  if origin is some(known) {
+    print_receipt(write_from_feed(folder, settings, known, arguments))
+  } else {
+    write_plain(folder, settings, arguments)
+  }
+}
+
+fn write_plain(folder: Path, settings: Settings, arguments: [Text]) {
   claim succeeds == (manifests.commit returned _)
   claim before manifests.commit(_, manifest) {
     last syntax.parse_operation returned parsed and stored.is_loaded_plus(manifest, [parsed])
@@ -163,6 +189,14 @@ fn write(folder: Path, settings: Settings, arguments: [Text]) {
 
   entry = syntax.parse_operation(arguments.map(argument => exact_text(argument)))
   writers.change(folder, settings, (edit writer) => writer.write(Batch.of([entry])))
+}
+
+fn write_from_feed(folder: Path, settings: Settings, origin: Origin, arguments: [Text]) -> Receipt {
+  entry = syntax.parse_operation(arguments.map(argument => exact_text(argument)))
+  feeds.change(folder, settings, origin, (edit writer, to_skip) => {
+    if to_skip == 0 { writer.write(Batch.of([entry])) }
+    1
+  })
 }
 
 fn flush(folder: Path, settings: Settings) {
@@ -206,6 +240,10 @@ fn print_files(folder: Path) {
   Console.print("log {manifest.log.number}: {manifest.log.size.with_noun("byte", "bytes")}")
 }
 
+fn print_receipt(receipt: Receipt) {
+  Console.print("skipped {receipt.skipped}, took {receipt.taken}, position {receipt.position}")
+}
+
 fn print_position(folder: Path, feed: Str) {
   Console.print("{manifests.load(manifests.open_to_read(folder)).position(feed)}")
 }
@@ -226,10 +264,15 @@ fn main() -> u8 { run_command_line(merge_width: 64) }
 fn run_command_line(merge_width: MergeWidth) -> u8 {
   options = cli.read<Options>("foldstore") catch e { return cli.report(e) }
   settings = Settings { log_limit: options.log_limit, merge_width }
-  exit = run(options.folder.path(), settings, options.command) catch failure {
+  exit = run(options.folder.path(), settings, options.origin(), options.command) catch failure {
     return match failure {
       Mistake(mistake) => report(:bad_request, mistake.message)
       BadLine(bad) => report(:bad_request, "line {bad.number}: {bad.mistake.message}")
+      PastLastNumber(past) => report(
+        :bad_request,
+        "line {past.line}: its number in the feed would pass {Int.max_value()}",
+      )
+      Gap(gap) => report(:gap, gap.message())
       NoStore(_) => report(:bad_request, "there's no store in {options.folder.text()}")
       Damaged(damage) => report(:failed, "{damage.name} is damaged or missing")
       io.Error(error) => report(:failed, error.unquoted())

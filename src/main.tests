@@ -856,3 +856,103 @@ test "a store from before there were feeds opens with none" with scenarios {
     expect output_of("feeds") == "q 5\n" and output_of("get n") == "counter 11\n"
   })
 }
+
+fn receipt(skipped: Int, taken: Int, position: Int) -> CommandResult {
+  CommandResult { stdout: "skipped {skipped}, took {taken}, position {position}\n" }
+}
+
+fn gap(feed: Str, expected: Int, from: Int) -> CommandResult {
+  refusal(5, "there's a gap in feed {feed}: expected line {expected}, but got line {from}")
+}
+
+test "a feed's write of any kind counts once, however often it's sent" (key: Key, write: Write)
+    with scenarios {
+  with_store(["seek q 3"], () => {
+    command = "db {model.command(key, write)} --feed q"
+    expect run_command("{command} --from 5") == gap("q", expected: 4, from: 5)
+    expect run_command("{command} --from 3") == receipt(1, 0, 3)
+    expect output_of("scan") == ""
+
+    expect run_command("{command} --from 4") == receipt(0, 1, 4)
+    expect run_command("{command} --from 4") == receipt(1, 0, 4)
+    expect run_command("{command} --from 1") == receipt(1, 0, 4)
+
+    var plain = Model.new()
+    plain.write(key, write)
+    expect output_of("scan") == plain.scan() and output_of("feeds") == "q 4\n"
+  })
+}
+
+test "a feed's bad write is refused, even if it would be skipped" with scenarios {
+  with_store(["seek q 3"], () => {
+    expect run_command("db add n x --feed q --from {each(1, 4)}")
+      == refusal(2, "expected a whole number that fits in 64 bits")
+    expect output_of("feeds") == "q 3\n"
+  })
+}
+
+test "a feed's name is any text that a key may be" with scenarios {
+  with_store([], () => {
+    name = each(`""`, `"a c"`, "-x", "--from", "é", "n")
+    expect run_command("db add n 1 --feed {name} --from 2") == gap(name, expected: 1, from: 2)
+    expect run_command("db add n 1 --feed {name} --from 1") == receipt(0, 1, 1)
+    expect output_of("position -- {name}") == "1\n" and output_of("feeds") == "{name} 1\n"
+  })
+}
+
+test "--feed and --from go together, with a line's number" with scenarios {
+  with_store([], () => {
+    options = each(
+      "--feed q",
+      "--from 1",
+      "--feed --from 1",
+      "--feed q --from 0",
+      "--feed q --from -1",
+      "--feed q --from x",
+      "--feed q --from 9223372036854775808",
+    )
+
+    files = files_in("db")
+    result = run_command("db {each("add n 1", "load")} {options}", input: "add n 1\n")
+    expect result.exit_code == 2 and result.stdout == "" and files_in("db") == files
+  })
+}
+
+test "only writes and load take --feed and --from" with scenarios {
+  with_store(["add n 1"], () => {
+    command = each(
+      "init",
+      "get n",
+      "scan",
+      "chain n",
+      "flush",
+      "merge",
+      "files",
+      "position q",
+      "feeds",
+      "seek q 1",
+    )
+    files = files_in("db")
+    result = run_command("db {command} {each("--feed q --from 1", "--feed q", "--from 1")}")
+    expect result.exit_code == 2 and result.stdout == "" and files_in("db") == files
+  })
+}
+
+test "a feed's write is refused by a damaged log, even if it's skipped" (damage: Damage)
+    with scenarios {
+  with_store([], () => {
+    expect run_command("db add n 1 --feed q --from 1") == receipt(0, 1, 1)
+    damage_file("db/000001.log", damage, torn: "")
+    files = files_in("db")
+    expect run_command("db add n 1 --feed q --from {each(1, 2)}")
+      == refusal(3, "000001.log is damaged or missing")
+    expect files_in("db") == files
+  })
+}
+
+test "an interrupted write moves its feed's position only if it counts" with scenarios {
+  with_store(two_tables_and_a_log, () => {
+    write = each("add n 1000", merging_write)
+    check_all_or_nothing("db {write} --feed q --from 1", reads: ["db get n", "db feeds"])
+  })
+}

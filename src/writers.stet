@@ -33,7 +33,11 @@ pub type Writer {
 }
 
 // Waits for other writers, and then makes all of a change or none of it.
-pub fn change<E>(path: Path, settings: Settings, work: fn(edit Writer) fails E) {
+pub fn change<T: Owned, E>(
+  path: Path,
+  settings: Settings,
+  work: fn(edit Writer) -> T fails E,
+) -> T {
   // A change is committed at most once, and succeeds exactly when that commit does.
   claim manifests.commit.calls.size <= 1
   claim succeeds == (manifests.commit returned _)
@@ -50,13 +54,14 @@ pub fn change<E>(path: Path, settings: Settings, work: fn(edit Writer) fails E) 
   // Older files have to wait for our own commit. The last writer may have been killed before its
   // manifest was durable, and then a power cut would bring back the one that names them.
   remove_unused(writer.folder, committed, from: writer.first_draft)
-  work(edit writer) catch failure {
+  outcome = work(edit writer) catch failure {
     tidy(writer.folder, committed, from: committed.next_number)
     fail failure
   }
 
   manifests.commit(writer.folder, writer.manifest)
   tidy(writer.folder, writer.manifest, from: 0)
+  outcome
 }
 
 // This can't change how a write ends. A failure after a commit would invite a second increment.
@@ -86,6 +91,8 @@ fn remove_file(folder: io.Folder, name: Str) { folder.remove(name, durable: fals
 pub fn Writer.set_position(edit self, feed: Str, position: Position) {
   @manifest.set_position(feed, position)
 }
+
+pub fn Writer.check_log(self) { logs.fail_if_damaged(@folder, @manifest.log) }
 
 // Records a batch. If that overflows the log, it also does any merges that are due.
 pub fn Writer.write(edit self, take batch: Batch) {
