@@ -98,6 +98,43 @@ aren't enough, since new tables and logs follow the writer's umask.
 | 101 | The output couldn't be written |
 | 141 | The output's pipe was closed, as by `head` |
 
+## Feeds, and retrying safely
+
+After a kill, you can't tell whether a plain write counted. So say where it comes from. A feed is a
+named source, such as a queue or a file, whose lines are numbered from 1. The store keeps its
+position, which is the number of the last line taken.
+
+`load --feed NAME --from N` says that its first line is line N of that feed. Blank lines count too. A
+single write takes the same options, and is one line. Lines up to the position are skipped, and the
+rest are taken, all or none. So a retry may be shorter, be longer or start earlier.
+
+```console
+$ printf 'add sold 1\nadd sold 2\n' | foldstore db load --feed orders --from 1
+skipped 0, took 2, position 2
+$ printf 'add sold 2\nadd sold 3\n' | foldstore db load --feed orders --from 2
+skipped 1, took 1, position 3
+$ foldstore db add sold 3 --feed orders --from 3
+skipped 1, took 0, position 3
+$ foldstore db add sold 5 --feed orders --from 5
+foldstore: there's a gap in feed orders: expected line 4, but got line 5
+$ foldstore db get sold
+counter 6
+```
+
+To resume after a kill, run the same command again. Or ask for the position, and send what follows it:
+
+```sh
+next=$(($(foldstore db position orders) + 1))
+tail -n "+$next" orders.txt | foldstore db load --feed orders --from "$next"
+```
+
+**Skipped lines aren't compared with the originals.** A file that starts afresh needs a new name, or a
+`seek NAME 0`. Otherwise its first lines are taken for old ones, and dropped.
+
+A bad or unfinished line refuses the whole load even if it would be skipped, and its message counts
+from the start of that input. A name is any text that a key may be, but feeds aren't keys. No line's
+number may pass 9223372036854775807. A backup has the positions that go with its values.
+
 ## How it works
 
 - **Folding** (src/values.stet, src/chains.stet). Updates of one kind combine into one. Two things

@@ -2,6 +2,7 @@
 import io
 import ./batches { Batch }
 import ./chains { Entry }
+import ./feeds { Origin, Receipt }
 import ./logs
 import ./manifests
 import ./stored
@@ -12,6 +13,9 @@ import ./writers { Settings, Writer }
 
 // Input is folded in memory in batches of this many times the log's limit.
 const logs_per_batch = 16
+
+// What a feed's load reads before its turn can't be folded, so a raised limit doesn't add to that.
+const max_unfolded_bytes = 4 << 20
 
 pub data BadLine { number: Size, mistake: Mistake }
 
@@ -38,6 +42,34 @@ pub fn load(folder: Path, settings: Settings, take reader: io.Reader) {
   writers.change(folder, settings, (edit writer) => {
     input.write_all(edit writer, replace(edit first, Batch.of([])), batch_bytes)
   })
+}
+
+pub fn load_from_feed(
+  folder: Path,
+  settings: Settings,
+  origin: Origin,
+  take reader: io.Reader,
+) -> Receipt {
+  batch_bytes = logs_per_batch * settings.log_limit
+  var input = Input { reader }
+
+  // This too reads before taking the lock. But until then it can't tell which lines to skip, so it
+  // leaves them in the reader.
+  _ = input.reader.fill(min(batch_bytes, max_unfolded_bytes) + 1)
+  feeds.change(folder, settings, origin, (edit writer, to_skip) => {
+    input.skip_lines(to_skip)
+    first = input.read_batch(batch_bytes)
+    input.write_all(edit writer, first, batch_bytes)
+    input.line_number
+  })
+}
+
+// Skips this many lines, or all if there are fewer. It still refuses a bad one.
+fn Input.skip_lines(edit self, count: Int) {
+  for _ in 0..count {
+    if not @wait_for_line() { break }
+    _ = @parse_buffered_line()
+  }
 }
 
 // Writes the batch that has been read already, and then the rest of the input.
@@ -88,16 +120,17 @@ fn Input.read_batch(edit self, batch_bytes: Int) -> Batch {
       break
     }
 
-    line = @reader.read_line() else panic("a whole line is buffered")
-    @line_number += 1
-    parsed = syntax.parse_line(line) catch mistake {
-      fail BadLine { number: @line_number, mistake }
-    }
-
-    if parsed is some(entry) { batch.add(entry) }
+    if @parse_buffered_line() is some(entry) { batch.add(entry) }
   }
 
   batch
+}
+
+// Returns none if the line is blank.
+fn Input.parse_buffered_line(edit self) -> Entry? {
+  line = @reader.read_line() else panic("a whole line is buffered")
+  @line_number += 1
+  syntax.parse_line(line) catch mistake { fail BadLine { number: @line_number, mistake } }
 }
 
 // Reads until the next line is buffered with its line break, which `read_line` would do without.

@@ -121,7 +121,14 @@ type Command =
   | seek(name: Text, position: Position)  // set a feed's position, and change no value
 
 fn Command.can_have_feed(self) -> Bool {
-  self is :add(..) | :append(..) | :tag(..) | :untag(..) | :push(..) | :put(..) | :delete(..)
+  self is :add(..)
+    | :append(..)
+    | :tag(..)
+    | :untag(..)
+    | :push(..)
+    | :put(..)
+    | :delete(..)
+    | :load
 }
 
 type OneOrMore = List<Text> where it.size > 0
@@ -146,7 +153,7 @@ fn run(folder: Path, settings: Settings, origin: Origin?, command: Command) -> E
     :push(key, limit, items) => write(folder, settings, origin, ["push", key, limit] + items)
     :put(key, kind, contents) => write(folder, settings, origin, ["put", key, kind] + contents)
     :delete(key) => write(folder, settings, origin, ["delete", key])
-    :load => loading.load(folder, settings, io.stdin())
+    :load => load(folder, settings, origin)
     :get(key) => {
       value = Snapshot.open(folder).get(exact_text(key)) else return :no_value
       Console.print(syntax.show_value(value))
@@ -197,6 +204,14 @@ fn write_from_feed(folder: Path, settings: Settings, origin: Origin, arguments: 
     if to_skip == 0 { writer.write(Batch.of([entry])) }
     1
   })
+}
+
+fn load(folder: Path, settings: Settings, origin: Origin?) {
+  if origin is some(known) {
+    print_receipt(loading.load_from_feed(folder, settings, known, io.stdin()))
+  } else {
+    loading.load(folder, settings, io.stdin())
+  }
 }
 
 fn flush(folder: Path, settings: Settings) {

@@ -956,3 +956,113 @@ test "an interrupted write moves its feed's position only if it counts" with sce
     check_all_or_nothing("db {write} --feed q --from 1", reads: ["db get n", "db feeds"])
   })
 }
+
+fn load_feed(from: Int, input: Str, log_limit: Int = 1000) -> CommandResult {
+  run_command("db --log-limit {log_limit} load --feed q --from {from}", input: input)
+}
+
+test "a retried load takes only the lines that are new" with scenarios {
+  with_store([], () => {
+    (start, rest) = ("add n 1\n\npush q 5 a\n", "add n 10\npush q 5 b\n")
+    expect run_command("db load --feed q --from 1", input: start) == receipt(0, 3, 3)
+    expect run_command("db load --feed q --from 1", input: start + rest) == receipt(3, 2, 5)
+    expect run_command("db load --feed q --from 7", input: "add n 100\n")
+      == gap("q", expected: 6, from: 7)
+    expect run_command("db add n 10 --feed q --from 4") == receipt(1, 0, 5)
+
+    run_all(["seek 'old queue' 9000"])
+    expect output_of("feeds") == "\"old queue\" 9000\nq 5\n"
+    expect output_of("scan") == "n counter 11\nq list a b\n"
+  })
+}
+
+test "an empty load moves no position, and is refused after a gap" with scenarios {
+  with_store([], () => {
+    expect load_feed(1, "") == receipt(0, 0, 0)
+    expect output_of("feeds") == ""
+
+    run_all(["seek q 5"])
+    expect load_feed(each(1, 6), "") == receipt(0, 0, 5)
+    files = files_in("db")
+    expect load_feed(7, each("", "add n 1\n")) == gap("q", expected: 6, from: 7)
+    expect files_in("db") == files
+  })
+}
+
+test "a bad or unfinished line refuses a feed's load, even if it would be skipped" with scenarios {
+  position = each(10, 11, 12, 20)
+  with_store(["seek q {position}"], () => {
+    limit = each(0, 1, 1000)
+    expect load_feed(11, "add n 1\nadd n x\nadd n 1\n", limit)
+      == refusal(2, "line 2: expected a whole number that fits in 64 bits")
+    expect load_feed(11, "add n 1\nadd n 1", limit) == cut_short(2)
+    expect load_feed(11, "\u{feff}", limit) == cut_short(1)
+    expect output_of("scan") == "" and output_of("position q") == "{position}\n"
+  })
+}
+
+test "a byte-order mark isn't part of a feed's first line" with scenarios {
+  with_store([], () => {
+    expect load_feed(1, "\u{feff}add n 1\r\n") == receipt(0, 1, 1)
+    expect load_feed(1, "\u{feff}add n 1\r\nadd n 10\r\n") == receipt(1, 1, 2)
+    expect output_of("get n") == "counter 11\n"
+  })
+}
+
+test "a line's number can reach the limit, but not pass it" with scenarios {
+  last = Int.max_value()
+  with_store(["seek q {last - 2}"], () => {
+    too_far = refusal(2, "line 3: its number in the feed would pass 9223372036854775807")
+    expect load_feed(last - 1, "add n 1\nadd n 10\n\n", each(0, 1000)) == too_far
+    expect output_of("scan") == ""
+
+    expect load_feed(last - 1, "add n 1\nadd n 10\n") == receipt(0, 2, last)
+    expect load_feed(last - 1, "add n 1\nadd n 10\nadd n 100\n") == too_far
+    expect load_feed(1, "add n 1\n") == receipt(1, 0, last)
+    expect run_command("db add n 10 --feed q --from {last}") == receipt(1, 0, last)
+    expect output_of("get n") == "counter 11\n"
+  })
+}
+
+test "a slow load holds up nobody, and skips by the position at its turn" with scenarios {
+  (meanwhile, outcome, text) = each(
+    ("append t b --feed q --from 2", receipt(1, 1, 3), "abc"),
+    ("append t x", receipt(0, 2, 3), "axbc"),
+    ("seek q 9", receipt(2, 0, 9), "a"),
+    ("seek q 0", gap("q", expected: 1, from: 2), "a"),
+  )
+
+  with_store([], () => {
+    expect load_feed(1, "append t a\n") == receipt(0, 1, 1)
+    slow = start_command("db load --feed q --from 2")
+    slow.type_text("append t b\nappend t c\n")
+    expect slow.wait_for_exit(1s) is none
+    _ = output_of(meanwhile)
+
+    slow.close_input()
+    expect slow.wait_for_exit(1m) == outcome.exit_code and slow.stdout() == outcome.stdout
+    expect output_of("get t") == "text {text}\n"
+  })
+}
+
+test "a load takes lines that a seek gave back while it waited" with scenarios {
+  with_store(["seek q 2"], () => {
+    slow = start_command("db load --feed q --from 1")
+    slow.type_text("append t a\nappend t b\nappend t c\n")
+    expect slow.wait_for_exit(1s) is none
+    run_all(["seek q 1"])
+
+    slow.close_input()
+    expect slow.wait_for_exit(1m) == 0 and slow.stdout() == receipt(1, 2, 3).stdout
+    expect output_of("get t") == "text bc\n"
+  })
+}
+
+test "a feed's load is refused by a damaged log, even if it writes nothing" with scenarios {
+  with_store(["add n 1", "seek q 1"], () => {
+    damage_file("db/000001.log", :flipped(0, 0), torn: "")
+    input = each("", "add n 1\n", "add n 1\n\n", "add n 1\nadd n 1\n")
+    expect load_feed(1, input, each(0, 1000)) == refusal(3, "000001.log is damaged or missing")
+    expect output_of("position q") == "1\n"
+  })
+}
