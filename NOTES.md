@@ -1,7 +1,12 @@
 # Notes
 
 ## Open questions about the spec
-None.
+- **May a feed's `load` from a pipe use about 6 MB more than a plain one that needs very little?** It
+  should need "no more memory than today". But a short, slow `load` mustn't hold up other writers, and
+  a feed's can't fold its first 4 MiB before its turn says which lines to skip. I kept that wait, and
+  halved its batches. So a load of many keys needs less than a plain one (49 MB against 94), and a load
+  of few needs more (7 MB against 1, or 24 against 17). Taking its turn sooner would end that
+  (`max_unfolded_bytes` in src/loading.stet), but would hold up other writers sooner too.
 
 ## Rules that must always hold
 1. A read gives what my operations give when they're applied one by one, in the order I wrote them.
@@ -55,4 +60,6 @@ None.
 - A feed's lines are skipped by its position when the writer's turn comes, and not when it started.
 - A feed's `load` only looks at its lines once it has its turn. So it may wait for other writers before
   it refuses a bad line, and a gap is reported ahead of a bad line or a number that's too large.
+- A feed's `load` from a pipe takes its turn after 4 MiB at the latest, even if `--log-limit` is raised.
+  From a file it takes its turn at once.
 - A feed at position 0 is the same as one that was never used, so `seek NAME 0` forgets it.

@@ -50,12 +50,17 @@ pub fn load_from_feed(
   origin: Origin,
   take reader: io.Reader,
 ) -> Receipt {
-  batch_bytes = logs_per_batch * settings.log_limit
+  plain_batch_bytes = logs_per_batch * settings.log_limit
   var input = Input { reader }
 
   // This too reads before taking the lock. But until then it can't tell which lines to skip, so it
-  // leaves them in the reader.
-  _ = input.reader.fill(min(batch_bytes, max_unfolded_bytes) + 1)
+  // leaves them in the reader. A file isn't slow, so it needs none of that.
+  if input.reader.size() is none {
+    _ = input.reader.fill(min(plain_batch_bytes, max_unfolded_bytes) + 1)
+  }
+
+  // The reader keeps that memory, so the batches make do with less.
+  batch_bytes = plain_batch_bytes / 2
   feeds.change(folder, settings, origin, (edit writer, to_skip) => {
     input.skip_lines(to_skip)
     first = input.read_batch(batch_bytes)
