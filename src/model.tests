@@ -75,9 +75,34 @@ fn random_word(edit rng: Rng) -> Word { Word.all[rng.below(Word.all.size)] }
 
 type Held = nothing | counter(i128) | text(Text) | tags(List<Word>) | list(List<Word>)
 
-pub type Model { held: List<Held> }
+// Feeds have the same names as keys.
+pub type Model { held: List<Held>, positions: List<Int> }
 
-pub fn Model.new() -> Model { Model { held: Key.all.map(_ => Held.nothing) } }
+pub fn Model.new() -> Model {
+  Model { held: Key.all.map(_ => Held.nothing), positions: Key.all.map(_ => 0) }
+}
+
+pub fn Model.position(self, feed: Key) -> Int { @positions[Int(feed)] }
+
+pub fn Model.seek(edit self, feed: Key, position: Int) { @positions[Int(feed)] = position }
+
+// Returns what the command prints, or none if there's a gap. A line with no write is blank.
+pub fn Model.send(edit self, feed: Key, from: Int, lines: [(Key, Write)?]) -> Text? {
+  if from > @position(feed) + 1 { return none }
+
+  var skipped = 0, taken = 0
+  for at, line in lines {
+    if from + at <= @position(feed) {
+      skipped += 1
+    } else {
+      if line is some((key, write)) { @write(key, write) }
+      @seek(feed, from + at)
+      taken += 1
+    }
+  }
+
+  "skipped {skipped}, took {taken}, position {@position(feed)}\n"
+}
 
 pub fn Model.write(edit self, key: Key, write: Write) {
   @held[Int(key)] = match (write, @held[Int(key)]) {
@@ -117,6 +142,12 @@ pub fn Model.get(self, key: Key) -> Text {
 pub fn Model.scan(self, prefix: Str = "") -> Text {
   keys = Key.all.filter(key => key.text.starts_with(prefix) and @get(key) != "")
   keys.map(key => "{key.typed} {@get(key)}").join("")
+}
+
+// What `feeds` prints.
+pub fn Model.feeds(self) -> Text {
+  started = Key.all.filter(feed => @position(feed) > 0)
+  started.map(feed => "{feed.typed} {@position(feed)}\n").join("")
 }
 
 fn spaced(words: [Word]) -> Text { words.map(word => " {word.typed}").join("") }
