@@ -135,6 +135,16 @@ A bad or unfinished line refuses the whole load even if it would be skipped, and
 from the start of that input. A name is any text that a key may be, but feeds aren't keys. No line's
 number may pass 9223372036854775807. A backup has the positions that go with its values.
 
+A feed's write prints its line after it has committed, so it has counted even if it then exits with
+101 or 141. It refuses a damaged log even if it skips every line.
+
+Every command reads all the positions. A thousand feeds with 20-byte names add about 0.1 ms to a `get`,
+and 0.3 ms to a write. A feed's `load` needs no more memory for the lines that it skips. From a pipe, it
+holds its first 4 MiB while it waits for its turn, so it may need about 6 MB more than a plain one.
+
+A store from before there were feeds opens with none. Once this version has changed a store, earlier
+ones report its manifest as damaged.
+
 ## How it works
 
 - **Folding** (src/values.stet, src/chains.stet). Updates of one kind combine into one. Two things
@@ -145,6 +155,8 @@ number may pass 9223372036854775807. A backup has the positions that go with its
 - **Commits** (src/writers.stet, src/manifests.stet). A small manifest names the tables and the log's
   length. Every change writes and syncs new bytes, and then renames a new manifest into place. So a
   merge's inputs and its output never count at the same time.
+- **Feeds** (src/feeds.stet). Positions are in that manifest too, so one rename moves a position along
+  with its writes.
 
 Each command pays for its own syncs, so use `load` for many writes. On one core it did ten million
 operations on three million keys in about 16 seconds and under 100 MB. A `get` then took about a
@@ -172,8 +184,18 @@ The claims compare the code with the plain definitions in src/meaning.stet.
 - The manifest that a flush or a merge commits gives every key the value that it had, whatever lies
   in the older tables and however many rounds it takes. A merge leaves those older tables in place.
 
+**Feeds,** with that same proviso.
+- The manifest that a feed's write or `load` commits gives the earlier values with just the lines after
+  the position applied, once each and in order. That's the position that it found once it had the lock.
+- The same manifest moves that position to the last line taken, and moves no other. It's the position
+  that the command reports.
+- It commits nothing after a gap, or after a bad line, even one that it would skip. It only succeeds by
+  a commit, and only if it has found the log undamaged, even when it takes no line.
+- A plain write or `load`, a flush, a merge and `init` keep every position. `seek` sets just the one,
+  and changes no value. No other command moves a position back.
+
 **Commits.** These are about the calls that a command makes, and their order.
-- A write, `load`, flush or merge takes the lock before it loads the manifest. It commits at most
+- A write, `load`, `seek`, flush or merge takes the lock before it loads the manifest. It commits at most
   once, and succeeds exactly when that commit does. A `load` doesn't commit after a bad line, or
   before it has used all of its input. It only takes a line once that line's break has arrived.
 - Each new table, its name and any new bytes in the log are synced before the commit, which renames a
@@ -191,15 +213,18 @@ The proofs stop here:
 - **The formats of tables and logs,** which is that proviso. Generated entries of every kind are
   written and read back, and a script tries large stores, keys and values.
 - **Splitting lines, parsing and printing,** and which function each command calls. Whole runs are
-  compared with a plain model, and so are feeds that are cut at every byte.
+  compared with a plain model, and so are inputs that are cut at every byte. That covers
+  counting a feed's lines, the rest of what its commands print, and which options they refuse.
 - **That commands succeed.** The proofs allow any of them to fail, or never to end.
 - **Crashes.** That the order above is enough, so that a kill, a power cut or a failing disk never
   doubles an increment or loses an acknowledged write. Simulations try those at each file operation.
-  Scripts kill real loads, flushes, merges and single writes, on values of every kind.
+  Scripts kill real loads, flushes, merges and single writes, on values of every kind. Both also
+  kill and retry a feed's loads, alone and side by side, and check the values against the position.
 - **Commands that run at the same time.** That the lock is held until the commit, and that they act
   as if they took turns. That each keeps to one store, even if another takes its name.
 - **Damage.** That it's reported, that a writer checks the log after its wait for the lock, and that
   bytes past the log's committed end aren't taken for damage.
+- That a store from before there were feeds opens, and that `position` and `feeds` don't wait.
 - That a chain is shortened to one update of each kind, and that writes leave far fewer than 200
   tables.
 

@@ -2,7 +2,7 @@
 import io
 import ./batches { Batch }
 import ./chains { Entry }
-import ./feeds { Origin, Receipt }
+import ./feeds { Origin, Receipt, Turn }
 import ./logs
 import ./manifests
 import ./stored
@@ -50,6 +50,33 @@ pub fn load_from_feed(
   origin: Origin,
   take reader: io.Reader,
 ) -> Receipt {
+  claim succeeds == (manifests.commit returned _)
+
+  // It commits the lines after the feed's position, once and in order, with none left out before
+  // them. The position moves to the last of those.
+  claim before manifests.commit(_, manifest) {
+    last manifests.load returned loaded and {
+      position = loaded.position(origin.feed)
+      last_line = origin.first_line + syntax.parse_line.calls.size - 1
+      origin.first_line <= position + 1
+        and stored.is_loaded_moved(
+          manifest,
+          parsed_entries_after(position + 1 - origin.first_line),
+          origin.feed,
+          max(position, last_line),
+        )
+    }
+  }
+
+  // Even if it takes nothing, the log is undamaged, and it reports the position that it committed.
+  claim before manifests.commit(_, _) { stored.is_loaded_log_intact() }
+  claim if succeeds { stored.is_committed_at(origin.feed, result.position) }
+
+  // The rest is as for a plain load, even for the lines that it skips.
+  claim before manifests.commit(_, _) { has_used_all_input() and syntax.parse_line never failed }
+  claim never uses tables.Table.open except [Writer.merge_from]
+  claim never uses logs.read except [Writer.flush_with]
+
   plain_batch_bytes = logs_per_batch * settings.log_limit
   var input = Input { reader }
 
@@ -61,18 +88,53 @@ pub fn load_from_feed(
 
   // The reader keeps that memory, so the batches make do with less.
   batch_bytes = plain_batch_bytes / 2
-  feeds.change(folder, settings, origin, (edit writer, to_skip) => {
-    input.skip_lines(to_skip)
-    first = input.read_batch(batch_bytes)
-    input.write_all(edit writer, first, batch_bytes)
-    input.line_number
+  writers.change(folder, settings, (edit writer) => {
+    turn = Turn.begin(origin, writer.manifest)
+    input.write_after(edit writer, turn.lines_to_skip(), batch_bytes)
+    turn.finish(edit writer, line_count: input.line_number)
   })
+}
+
+// Skips this many lines, and writes the rest of the input.
+fn Input.write_after(edit self, edit writer: Writer, count: Int, batch_bytes: Int) {
+  require count >= 0, not @has_ended
+  claim if succeeds {
+    stored.is_change(old writer.manifest, writer.manifest, parsed_entries_after(count))
+  }
+
+  claim if succeeds { syntax.parse_line never failed and has_used_all_input() }
+  claim if succeeds {
+    writer.manifest.tables.size <= max(old writer.manifest.tables.size, tiers.max_tables)
+  }
+
+  claim if succeeds {
+    @line_number == old @line_number + syntax.parse_line.calls.size
+  }
+
+  @skip_lines(count)
+  @write_rest(edit writer, batch_bytes)
 }
 
 // Skips this many lines, or all if there are fewer. It still refuses a bad one.
 fn Input.skip_lines(edit self, count: Int) {
+  require count >= 0
+  claim if succeeds {
+    @line_number == old @line_number + syntax.parse_line.calls.size
+      and syntax.parse_line never failed
+  }
+
+  claim if succeeds {
+    syntax.parse_line.calls.size == count or (syntax.parse_line.calls.size < count and @has_ended)
+  }
+
+  claim if @has_ended and not old @has_ended { has_used_all_input() }
+
   for _ in 0..count {
-    if not @wait_for_line() { break }
+    if not @wait_for_line() {
+      @has_ended = true
+      break
+    }
+
     _ = @parse_buffered_line()
   }
 }
@@ -93,15 +155,41 @@ fn Input.write_all(edit self, edit writer: Writer, take first: Batch, batch_byte
 
   spec added = first.added
   writer.write(first)
+  spec after_first = writer.manifest
+  @write_rest(edit writer, batch_bytes)
+  proof stored.more_entries_follow(old writer.manifest, after_first, added, parsed_entries())
+}
+
+fn Input.write_rest(edit self, edit writer: Writer, batch_bytes: Int) {
+  claim if succeeds {
+    stored.is_change(old writer.manifest, writer.manifest, parsed_entries())
+  }
+
+  claim if succeeds {
+    syntax.parse_line never failed and (old @has_ended or has_used_all_input())
+  }
+
+  claim if succeeds {
+    writer.manifest.tables.size <= max(old writer.manifest.tables.size, tiers.max_tables)
+  }
+
+  claim if succeeds {
+    @line_number == old @line_number + syntax.parse_line.calls.size
+  }
+
+  claim if old @has_ended { syntax.parse_line.calls.size == 0 }
+
   while not @has_ended {
-    invariant stored.is_change(old writer.manifest, writer.manifest, added + parsed_entries())
+    invariant stored.is_change(old writer.manifest, writer.manifest, parsed_entries())
     invariant writer.manifest.tables.size <= max(old writer.manifest.tables.size, tiers.max_tables)
     invariant syntax.parse_line never failed
+    invariant @line_number == old @line_number + syntax.parse_line.calls.size
     invariant not @has_ended or old @has_ended or has_used_all_input()
+    invariant if old @has_ended { @has_ended and syntax.parse_line.calls.size == 0 }
 
-    spec earlier = added + parsed_entries()
+    spec earlier = parsed_entries()
     batch = @read_batch(batch_bytes)
-    prove identical(added + parsed_entries(), earlier + batch.added)
+    prove identical(parsed_entries(), earlier + batch.added)
     proof stored.more_entries_follow(old writer.manifest, writer.manifest, earlier, batch.added)
     writer.write(batch)
   }
@@ -114,11 +202,15 @@ fn Input.read_batch(edit self, batch_bytes: Int) -> Batch {
   }
 
   claim if @has_ended and not old @has_ended { has_used_all_input() }
+  claim if succeeds {
+    @line_number == old @line_number + syntax.parse_line.calls.size
+  }
 
   var batch = Batch.of([])
   start = @reader.position()
   while @reader.position() - start <= batch_bytes {
     invariant identical(batch.added, parsed_entries()) and syntax.parse_line never failed
+    invariant @line_number == old @line_number + syntax.parse_line.calls.size
 
     if not @wait_for_line() {
       @has_ended = true
@@ -162,6 +254,16 @@ spec fn has_used_all_input() -> Bool {
 // The entries of the lines that have been parsed so far.
 spec fn parsed_entries() -> [Entry] {
   syntax.parse_line.calls.flat_map(call => if call.result is some(some(entry)) {
+    [entry]
+  } else {
+    []
+  })
+}
+
+// The same, without the first `count` lines.
+spec fn parsed_entries_after(count: Int) -> [Entry] {
+  calls = syntax.parse_line.calls
+  calls[count.clamp(0, calls.size)..].flat_map(call => if call.result is some(some(entry)) {
     [entry]
   } else {
     []

@@ -3,7 +3,7 @@ import cli
 import io
 import system
 import ./batches { Batch }
-import ./feeds { Gap, Origin, PastLastNumber, Receipt }
+import ./feeds { Gap, Origin, PastLastNumber, Receipt, Turn }
 import ./loading { BadLine }
 import ./logs
 import ./manifests { Damaged, LineNumber, NoStore, Position, Uncertain }
@@ -31,6 +31,14 @@ claim before manifests.commit(_, manifest) {
 claim before manifests.commit(_, manifest) {
   manifest.tables.size <= tiers.max_tables
     or (last manifests.load returned loaded and manifest.tables.size <= loaded.tables.size)
+}
+
+// Only `seek` moves a position back.
+claim before manifests.commit(_, manifest) {
+  (any cli.read<Options>(_) returned options { options.command is :seek(..) })
+    or manifests.load failed NoStore(_)
+    or (last manifests.load returned loaded
+      and every feed: Text { manifest.position(feed) >= loaded.position(feed) })
 }
 
 // The committed part of the log is never written over.
@@ -199,10 +207,34 @@ fn write_plain(folder: Path, settings: Settings, arguments: [Text]) {
 }
 
 fn write_from_feed(folder: Path, settings: Settings, origin: Origin, arguments: [Text]) -> Receipt {
+  claim succeeds == (manifests.commit returned _)
+
+  // It counts only if it's the feed's next line, and then the position is that line.
+  claim before manifests.commit(_, manifest) {
+    last syntax.parse_operation returned parsed and last manifests.load returned loaded and {
+      position = loaded.position(origin.feed)
+      if origin.first_line == position + 1 {
+        stored.is_loaded_moved(manifest, [parsed], origin.feed, origin.first_line)
+      } else {
+        origin.first_line <= position
+          and stored.is_loaded_moved(manifest, [], origin.feed, position)
+      }
+    }
+  }
+
+  // Even if it takes nothing, the log is undamaged, and it reports the position that it committed.
+  claim before manifests.commit(_, _) { stored.is_loaded_log_intact() }
+  claim if succeeds { stored.is_committed_at(origin.feed, result.position) }
+
+  // Like a plain write, it doesn't look up its key.
+  claim never uses tables.Table.open except [writers.Writer.merge_from]
+  claim never uses logs.read except [writers.Writer.flush_with]
+
   entry = syntax.parse_operation(arguments.map(argument => exact_text(argument)))
-  feeds.change(folder, settings, origin, (edit writer, to_skip) => {
-    if to_skip == 0 { writer.write(Batch.of([entry])) }
-    1
+  writers.change(folder, settings, (edit writer) => {
+    turn = Turn.begin(origin, writer.manifest)
+    if turn.lines_to_skip() == 0 { writer.write(Batch.of([entry])) }
+    turn.finish(edit writer, line_count: 1)
   })
 }
 
@@ -229,6 +261,11 @@ fn merge(folder: Path, settings: Settings, count: TableCount) {
 }
 
 fn seek(folder: Path, settings: Settings, feed: Str, position: Position) {
+  claim succeeds == (manifests.commit returned _)
+  claim before manifests.commit(_, manifest) {
+    stored.is_loaded_moved(manifest, [], feed, position)
+  }
+
   writers.change(folder, settings, (edit writer) => writer.set_position(feed, position))
 }
 

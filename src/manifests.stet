@@ -25,6 +25,11 @@ pub type Position = Int where it >= 0, "can't be negative"
 pub fn Manifest.position(self, feed: Str) -> Position { @positions.get(feed) else 0 }
 
 pub fn Manifest.set_position(edit self, feed: Str, position: Position) {
+  // The feed reads back as it was set, and no other has moved.
+  claim every name: Text {
+    @position(name) == if name == feed { position } else { (old self).position(name) }
+  }
+
   if position == 0 { _ = @positions.swap_remove(feed) } else { @positions[feed] = position }
 }
 

@@ -102,9 +102,36 @@ pub spec fn is_change(was: Manifest, now: Manifest, entries: [Entry]) -> Bool {
     and is_synced_since(was, now)
     and is_log_checked_since(was, now)
     and now.follows(was)
+    and identical(now.positions, was.positions)
 }
 
-// What a command owes when it commits this manifest.
+// What a command that has no feed owes when it commits this manifest.
 pub spec fn is_loaded_plus(manifest: Manifest, entries: [Entry]) -> Bool {
-  last manifests.load returned loaded and adds_entries(loaded, manifest, entries)
+  last manifests.load returned loaded
+    and adds_entries(loaded, manifest, entries)
+    and identical(manifest.positions, loaded.positions)
+}
+
+// What one that has a feed owes: it adds these entries, and moves that feed alone, to this
+// position.
+pub spec fn is_loaded_moved(
+  manifest: Manifest,
+  entries: [Entry],
+  feed: Text,
+  position: Int,
+) -> Bool {
+  last manifests.load returned loaded
+    and adds_entries(loaded, manifest, entries)
+    and every name: Text {
+      manifest.position(name) == if name == feed { position } else { loaded.position(name) }
+    }
+}
+
+// A call so far has checked the log that the command found when its turn came.
+pub spec fn is_loaded_log_intact() -> Bool {
+  last manifests.load returned loaded and is_found_intact(loaded.log)
+}
+
+pub spec fn is_committed_at(feed: Text, position: Int) -> Bool {
+  every manifests.commit(_, manifest) returned _ { manifest.position(feed) == position }
 }
