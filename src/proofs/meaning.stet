@@ -60,6 +60,6 @@ pub proof fn replacing_keeps_values(older: [Entry], a: [Entry], b: [Entry], newe
 
     // Then split off `older`, which leaves `a` against `b`.
     entries_join(:missing, older, a, key, tag)
-    entries_join(:missing, older, b, key, tag)
+    entries_join(:missing, older, b, key, tag)  // the same for the other side
   }
 }
