@@ -1,12 +1,7 @@
 # Notes
 
 ## Open questions about the spec
-- **May a feed's `load` from a pipe use about 6 MB more than a plain one that needs very little?** It
-  should need "no more memory than today". But a short, slow `load` mustn't hold up other writers, and
-  a feed's can't fold its first 4 MiB before its turn says which lines to skip. I kept that wait, and
-  halved its batches. So a load of many keys needs less than a plain one (49 MB against 94), and a load
-  of few needs more (7 MB against 1, or 24 against 17). Taking its turn sooner would end that
-  (`max_unfolded_bytes` in src/loading.stet), but would hold up other writers sooner too.
+None.
 
 ## Rules that must always hold
 1. A read gives what my operations give when they're applied one by one, in the order I wrote them.
@@ -24,6 +19,7 @@
 10. Only `seek` moves a position back.
 11. When a feed's write succeeds, the position and its writes are on the disk, even if every line was
     skipped.
+12. A `deduct` never raises a counter, and never takes one below zero or further below it.
 
 ## Other rules that a user would notice
 - Keys, texts, tags and items are UTF-8, may be empty, and have no size limit. Keys and tags are
@@ -31,6 +27,8 @@
   such as `"\ud83d"`.
 - An amount, and a counter that's given to `put`, has to fit in 64 bits. Only their sum can be larger.
   It stays exact, and neither wraps nor sticks at a limit.
+- `deduct` reads its amount as `add` does, so `+5` is 5 and `-0` is 0. Even `deduct KEY 0` makes a
+  missing key a counter of 0.
 - An update to a value of another kind, such as `add` on a tag set, succeeds and has no effect.
 - A list's limit belongs to each push, and isn't remembered. A limit of 0 is refused, since someone
   who took it for "no limit" would lose the list.
@@ -62,4 +60,6 @@
   it refuses a bad line, and a gap is reported ahead of a bad line or a number that's too large.
 - A feed's `load` from a pipe takes its turn after 4 MiB at the latest, even if `--log-limit` is raised.
   From a file it takes its turn at once.
+- A feed's `load` from a pipe may use about 6 MB more than a plain one, so that a short, slow one holds
+  up no other writer.
 - A feed at position 0 is the same as one that was never used, so `seek NAME 0` forgets it.
