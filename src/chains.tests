@@ -16,6 +16,17 @@ test "amounts stay separate if their sum doesn't fit" {
   expect folded([:add(most), :add(1), :add(1)]).into_value() == Value.counter(i128(most) + 2)
 }
 
+test "an add and a deduct keep their order, even with other kinds between them" {
+  expect folded([:add(1), :add(2), :deduct(3), :append("a"), :deduct(4), :add(5), :append("b")])
+    == :updates([:add(3), :deduct(7), :append("ab"), :add(5)])
+}
+
+test "deductions stay separate if their sum doesn't fit, so a large counter stays exact" {
+  most = Int.max_value()
+  deductions = folded([:deduct(most), :deduct(most), :deduct(1)])
+  expect fold([:put(:counter(i128(most) * 3)), deductions]) == :put(:counter(most - 1))
+}
+
 test "a put or a delete ends the need for what's beneath" {
   add = Chain.updates([:add(1)])
   expect fold([add, :put(:counter(10)), add]) == :put(:counter(11))
@@ -25,11 +36,20 @@ test "a put or a delete ends the need for what's beneath" {
 
 test "on a missing key, the first update decides the kind" {
   expect folded([:append("a"), :add(1)]).into_value() == Value.text("a")
+  expect folded([:deduct(5), :append("a"), :add(1)]).into_value() == Value.counter(1)
   expect folded([]).into_value() is none
 }
 
-test "a chain has one update of each kind, unless amounts are huge" (updates: List<Update>) {
-  modest = updates.filter(update => update is not :add(n) or -1000 <= n <= 1000)
+test "a chain has one update of each kind, unless amounts are huge or adds meet deducts" (
+  updates: List<Update>,
+) {
+  has_adds = each(true, false)
+  modest = updates.filter(update => match update {
+    :add(amount) => has_adds and -1000 <= amount <= 1000
+    :deduct(amount) => not has_adds and amount <= 1000
+    else => true
+  })
+
   kinds = Set.of(modest.map(update => update.kind()))
   expect folded(modest) is :updates(pending) and pending.size == kinds.size
 }

@@ -845,15 +845,45 @@ const store_before_feeds: List<(Text, Text)> = [
   ),
 ]
 
+fn write_store(files: [(Text, Text)]) {
+  for (name, hex) in files {
+    write_file("db/{name}", codec.from_hex(hex) else panic("it's hex"))
+  }
+}
+
 test "a store from before there were feeds opens with none" with scenarios {
   with_machine(() => {
-    for (name, hex) in store_before_feeds {
-      write_file("db/{name}", codec.from_hex(hex) else panic("it's hex"))
-    }
-
+    write_store(store_before_feeds)
     expect output_of("feeds") == "" and output_of("get n") == "counter 11\n"
     run_all(["seek q 5"])
     expect output_of("feeds") == "q 5\n" and output_of("get n") == "counter 11\n"
+  })
+}
+
+// A table and a log from before there was `deduct`. Each has an update of every other sort.
+const store_before_deduct: List<(Text, Text)> = [
+  (
+    "000002.table",
+    "8279a062c3416cc1831061c2b278614178028279a062c3416ec1831061c14d290a8279"
+      + "a062c34173c1831061c12088644161014162018279a062c34174c1831061c178844161",
+  ),
+  (
+    "000003.log",
+    "8279a062c3416cc1831061c2b278624179417a028279a062c3416ec1831061c14d29"
+      + "228279a062c34173c1831061c12088624161008279a062c34174c1831061c178844162",
+  ),
+  (
+    "manifest",
+    "306f33e8844d2f006ea3d65fe9a103b82e766b13c684ff6e87ab02c7fcfa"
+      + "001be8885d2c001846020483766b87abfcfa031b2598e31218456241710404",
+  ),
+]
+
+test "a store from before there was deduct opens as it was" with scenarios {
+  with_machine(() => {
+    write_store(store_before_deduct)
+    expect output_of("scan") == "l list y z\nn counter 7\ns tags b\nt text ab\n"
+    expect output_of("feeds") == "q 4\n"
   })
 }
 

@@ -36,6 +36,11 @@ pub spec fn after_update(state: State, update: Update, tag: Text) -> State {
       :counter(count) => :counter(count + amount)
       else => state
     }
+    :deduct(amount) => match state {
+      :missing => :counter(0)
+      :counter(count) => if count <= 0 { state } else { :counter(max(count - amount, 0)) }
+      else => state
+    }
     :append(suffix) => match state {
       :missing => :text(suffix.bytes)
       :text(text) => :text(text + suffix.bytes)
@@ -106,12 +111,14 @@ pub spec fn is_sorted(entries: [Entry]) -> Bool {
   }
 }
 
-// Updates of one kind can be combined, except for two amounts whose sum doesn't fit in 64 bits.
+// Updates of one kind can be combined, except for an `add` with a `deduct`, and two amounts whose
+// sum doesn't fit in 64 bits.
 pub spec fn can_combine(first: Update, second: Update) -> Bool {
-  if first is :add(a) and second is :add(b) {
-    Int.min_value() <= a + b <= Int.max_value()
-  } else {
-    first.kind() == second.kind()
+  match (first, second) {
+    (:add(a), :add(b)) => Int.min_value() <= a + b <= Int.max_value()
+    (:deduct(a), :deduct(b)) => a + b <= Int.max_value()
+    (:add(_), :deduct(_)) | (:deduct(_), :add(_)) => false
+    else => first.kind() == second.kind()
   }
 }
 

@@ -91,6 +91,7 @@ pub fn show_chain(chain: Chain) -> List<Text> {
 fn show_update(update: Update) -> List<Text> {
   match update {
     :add(amount) => ["add {amount}"]
+    :deduct(amount) => ["deduct {amount}"]
     :append(suffix) => ["append {words.quote(suffix)}"]
     :retag(changes) => show_tags("tag", changes, true) + show_tags("untag", changes, false)
     :push(items, limit) => [labeled("push {limit}", items.map(item => item))]

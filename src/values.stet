@@ -12,15 +12,19 @@ pub type Value =
 // The most items that a list may have after a push.
 pub type Limit = Int where it >= 1
 
+// The most that a `deduct` may take from a counter.
+pub type Deduction = Int where it >= 0
+
 pub type Update =
   | add(Int)
+  | deduct(Deduction)
   | append(Text)
   | retag(Map<Text, Bool>)  // True adds the tag to the set, and false removes it.
   | push(items: Deque<Text>, limit: Limit)
 
 pub fn Update.kind(self) -> Kind {
   match self {
-    :add(_) => :counter
+    :add(_) | :deduct(_) => :counter
     :append(_) => :text
     :retag(_) => :tags
     :push(_, _) => :list
@@ -51,6 +55,7 @@ pub fn Value.apply(edit self, update: Update) {
 
   match update {
     :add(amount) => if edit self is :counter(count) { count += amount }
+    :deduct(amount) => if edit self is :counter(count) and count > 0 { count -= min(count, amount) }
     :append(suffix) => if edit self is :text(text) { text.add(suffix) }
     :retag(changes) => if edit self is :tags(tags) { retag(edit tags, changes) }
     :push(items, limit) => if edit self is :list(list) { push(edit list, items, limit) }
@@ -78,6 +83,11 @@ pub fn Update.absorb(edit self, next: Update) -> Bool {
   match next {
     :add(amount) => {
       :add(total) = edit self else return false
+      total = total.checked_add(amount) else return false
+    }
+    :deduct(amount) => {
+      // It can't join an `add`, since what it takes depends on the counter beneath.
+      :deduct(total) = edit self else return false
       total = total.checked_add(amount) else return false
     }
     :append(suffix) => {

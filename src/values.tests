@@ -11,6 +11,19 @@ test "a counter stays exact beyond 64 bits" {
   expect applied(:counter(Int.max_value()), :add(1)) == :counter(i128(Int.max_value()) + 1)
 }
 
+fn deducted(count: i128, amount: Deduction) -> Value { applied(:counter(count), :deduct(amount)) }
+
+test deducted {
+  10, 4                                      => :counter(6)
+  5, 5                                       => :counter(0)
+  3, 5                                       => :counter(0)
+  3, 0                                       => :counter(3)
+  0, 5                                       => :counter(0)
+  -4, 2                                      => :counter(-4)
+  Int.min_value(), Int.max_value()           => :counter(Int.min_value())
+  i128(Int.max_value()) * 3, Int.max_value() => :counter(i128(Int.max_value()) * 2)
+}
+
 expect applied(:text("ab"), :append("c")) == :text("abc")
 
 test "tags are added and removed, whether or not the set has them" {
@@ -42,6 +55,10 @@ test combined {
   :add(5), :add(-7)                           => :add(-2)
   :add(Int.max_value()), :add(1)              => none
   :add(Int.min_value()), :add(-1)             => none
+  :deduct(5), :deduct(7)                      => :deduct(12)
+  :deduct(Int.max_value()), :deduct(1)        => none
+  :add(5), :deduct(7)                         => none
+  :deduct(7), :add(5)                         => none
   :add(5), :append("a")                       => none
   :append("a"), :append("b")                  => :append("ab")
   retagging("a", true), retagging("a", false) => retagging("a", false)
