@@ -45,6 +45,7 @@ Each begins with `foldstore DIR`. Put `--` before a key or a text that starts wi
 |-|-|
 | `init` | Makes an empty store in a new or empty folder |
 | `add KEY AMOUNT` | Adds to a counter. The amount may be negative |
+| `deduct KEY AMOUNT` | Lowers a counter, but stops at zero. The amount is from 0 to 9223372036854775807 |
 | `append KEY TEXT` | Adds to the end of a text |
 | `tag KEY TAG...`, `untag KEY TAG...` | Adds tags to a set, or removes them |
 | `push KEY LIMIT ITEM...` | Adds to the end of a list, and keeps its last LIMIT items |
@@ -63,6 +64,10 @@ Each begins with `foldstore DIR`. Put `--` before a key or a text that starts wi
 An update to a missing key starts from zero or empty. An update to a value of another kind has no
 effect. In `load` and in output, a word that's empty or has spaces, quotes or line breaks is a JSON
 string.
+
+With `deduct`, 10 less 4 is 6, and 3 less 5 is 0. What it couldn't take is forgotten, and a counter
+that's at or below zero stays as it is. **It doesn't tell you whether there was enough.** Like any
+write, it doesn't look up its key, so it succeeds either way.
 
 Every line of a `load` has to end with LF or CRLF. If the last one doesn't, the program that fed it
 may have died, so the whole load is refused. But input that stops exactly between two lines can't be
@@ -143,13 +148,15 @@ and 0.3 ms to a write. A feed's `load` needs no more memory for the lines that i
 holds its first 4 MiB while it waits for its turn, so it may need about 6 MB more than a plain one.
 
 A store from before there were feeds opens with none. Once this version has changed a store, earlier
-ones report its manifest as damaged.
+ones report its manifest as damaged. Likewise, a version from before `deduct` takes a log or a table
+that has one for damaged.
 
 ## How it works
 
-- **Folding** (src/values.stet, src/chains.stet). Updates of one kind combine into one. Two things
+- **Folding** (src/values.stet, src/chains.stet). Updates of one kind combine into one. Three things
   stay separate: updates of different kinds, since only the value beneath can say which of them
-  count, and amounts whose sum doesn't fit in 64 bits.
+  count; an `add` and a `deduct`, since only it can say how much there is to take; and amounts whose
+  sum doesn't fit in 64 bits.
 - **Files** (src/logs.stet, src/tables.stet). New operations go in a log. A table has one chain for
   each key, in a tree of checksummed blocks, so a lookup reads only a few of them.
 - **Commits** (src/writers.stet, src/manifests.stet). A small manifest names the tables and the log's

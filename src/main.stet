@@ -111,6 +111,7 @@ fn Options.origin(self) -> Origin? {
 type Command =
   | init  // make an empty store
   | add(key: Text, amount: Text)  // add to a counter
+  | deduct(key: Text, amount: Text)  // lower a counter, but stop at zero
   | append(key: Text, text: Text)  // add to the end of a text
   | tag(key: Text, tags: OneOrMore)  // add tags to a set
   | untag(key: Text, tags: OneOrMore)  // remove tags from a set
@@ -130,6 +131,7 @@ type Command =
 
 fn Command.can_have_feed(self) -> Bool {
   self is :add(..)
+    | :deduct(..)
     | :append(..)
     | :tag(..)
     | :untag(..)
@@ -155,6 +157,7 @@ fn run(folder: Path, settings: Settings, origin: Origin?, command: Command) -> E
   match command {
     :init => manifests.create(folder)
     :add(key, amount) => write(folder, settings, origin, ["add", key, amount])
+    :deduct(key, amount) => write(folder, settings, origin, ["deduct", key, amount])
     :append(key, text) => write(folder, settings, origin, ["append", key, text])
     :tag(key, tags) => write(folder, settings, origin, ["tag", key] + tags)
     :untag(key, tags) => write(folder, settings, origin, ["untag", key] + tags)

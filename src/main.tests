@@ -87,6 +87,65 @@ test "a bad write is refused" with scenarios {
   })
 }
 
+test "deduct lowers a counter, and stops at zero" with scenarios {
+  with_store([], () => {
+    puts = as_input([
+      "put stock:a counter 10",
+      "put stock:b counter 3",
+      "put stock:c counter 5",
+      "put owed counter -4",
+      "put name text shop",
+      "put big counter 9223372036854775807",
+    ])
+
+    expect run_command("db load", input: puts) == CommandResult {}
+    run_all(["flush", "deduct stock:a 4"])
+    expect output_of("chain stock:a") == "table 2: put counter 10\nlog: deduct 4\n"
+
+    orders = as_input([
+      "deduct stock:b 5",
+      "deduct stock:c 5",
+      "deduct owed 2",
+      "deduct name 1",
+      "deduct new 7",
+      "deduct big 9223372036854775806",
+      "deduct stock:a 0",
+    ])
+
+    expect run_command("db load --feed orders --from 1", input: orders) == receipt(0, 7, 7)
+    expect run_command("db load", input: "deduct stock:a 1\ndeduct stock:a -1\n")
+      == refusal(2, "line 2: {bad_deduction}")
+    expect output_of("scan") == as_input([
+      "big counter 1",
+      "name text shop",
+      "new counter 0",
+      "owed counter -4",
+      "stock:a counter 6",
+      "stock:b counter 0",
+      "stock:c counter 0",
+    ])
+  })
+}
+
+const bad_deduction = "expected a whole number from 0 to 9223372036854775807"
+
+test "deduct refuses what isn't an amount, and changes nothing" with scenarios {
+  with_store(["add n 5"], () => {
+    amount = each("-1", "-9223372036854775808", "9223372036854775808", "1.5", "x", `""`)
+    files = files_in("db")
+    expect run_command("db deduct n {amount}") == refusal(2, bad_deduction)
+    expect run_command("db load", input: "deduct n {amount}\n")
+      == refusal(2, "line 1: {bad_deduction}")
+    expect files_in("db") == files
+  })
+}
+
+test "the help lists deduct" with scenarios {
+  with_machine(() => {
+    expect run_command("--help").stdout.contains("deduct KEY AMOUNT")
+  })
+}
+
 test "init leaves an existing store as it is" with scenarios {
   with_store(["add n 5", "init"], () => { expect output_of("get n") == "counter 5\n" })
 }
@@ -884,6 +943,9 @@ test "a store from before there was deduct opens as it was" with scenarios {
     write_store(store_before_deduct)
     expect output_of("scan") == "l list y z\nn counter 7\ns tags b\nt text ab\n"
     expect output_of("feeds") == "q 4\n"
+
+    run_all(["deduct n 2", "flush", "merge"])
+    expect output_of("scan") == "l list y z\nn counter 5\ns tags b\nt text ab\n"
   })
 }
 

@@ -21,9 +21,11 @@ pub table Word | text: Str | typed: Str {
 
 pub type Words = List<Word> where it.size <= 3
 pub type Limit = Int where 1 <= it <= 6
+pub type Deduction = Int where it >= 0
 
 pub type Write =
   | add(Int)
+  | deduct(Deduction)
   | append(Word)
   | tag(Word, Words)
   | untag(Word, Words)
@@ -37,6 +39,7 @@ pub type Write =
 pub fn command(key: Key, write: Write) -> Text {
   match write {
     :add(amount) => "add {key.typed} {amount}"
+    :deduct(amount) => "deduct {key.typed} {amount}"
     :append(word) => "append {key.typed} {word.typed}"
     :tag(first, more) => "tag {key.typed} {first.typed}{spaced(more)}"
     :untag(first, more) => "untag {key.typed} {first.typed}{spaced(more)}"
@@ -62,6 +65,7 @@ pub fn random_write(edit rng: Rng) -> (Key, Write) {
     (1, 1) => :put_text(word)
     (1, 2) => :put_tags(words)
     (1, _) => :put_list(words)
+    (2..=5, 0) => :deduct(rng.below(100))
     (_, 0) => :add(rng.between(-99, 99))
     (_, 1) => :append(word)
     (_, 2) => if rng.below(2) == 0 { :tag(word, words) } else { :untag(word, words) }
@@ -108,6 +112,9 @@ pub fn Model.write(edit self, key: Key, write: Write) {
   @held[Int(key)] = match (write, @held[Int(key)]) {
     (:add(amount), :nothing) => :counter(amount)
     (:add(amount), :counter(count)) => :counter(count + amount)
+    (:deduct(_), :nothing) => :counter(0)
+    (:deduct(_), :counter(count)) if count <= 0 => :counter(count)
+    (:deduct(amount), :counter(count)) => :counter(if amount > count { 0 } else { count - amount })
     (:append(word), :nothing) => :text(word.text)
     (:append(word), :text(text)) => :text("{text}{word.text}")
     (:tag(first, more), :nothing) => :tags([first] + more)

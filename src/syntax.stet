@@ -1,16 +1,17 @@
 // How operations and values are written, on the command line, in bulk input and in output.
 import ./chains { Chain, Entry }
-import ./values { Kind, Limit, Update, Value }
+import ./values { Deduction, Kind, Limit, Update, Value }
 import ./words
 
 pub table Mistake   | message: Str {
   not_utf8          | "the text isn't UTF-8"
   bad_quotes        | "a quoted word has to be a JSON string of whole characters"
-  unknown_operation | "expected put, delete, add, append, tag, untag or push, and then a key"
+  unknown_operation | "expected put, delete, add, deduct, append, tag, untag or push, and then a key"
   bad_operands      | "the operation has too few or too many operands"
   unknown_kind      | "expected counter, text, tags or list"
   bad_number        | "expected a whole number that fits in 64 bits"
   bad_limit         | "a list's limit has to be at least 1"
+  bad_deduction     | "expected a whole number from 0 to 9223372036854775807"
   cut_short         | "expected a line break, so the input may have been cut short"
 }
 
@@ -34,6 +35,7 @@ fn parse_chain(name: Str, operands: [Text]) -> Chain {
     }
     "delete" => if operands.is_empty() { :delete } else { fail Mistake.bad_operands }
     "add" => :updates([:add(parse_number(only(operands)))])
+    "deduct" => :updates([:deduct(parse_deduction(only(operands)))])
     "append" => :updates([:append(only(operands))])
     "tag" => :updates([parse_tags(operands, is_member: true)])
     "untag" => :updates([parse_tags(operands, is_member: false)])
@@ -63,6 +65,11 @@ fn parse_push(operands: [Text]) -> Update {
 }
 
 fn parse_number(text: Str) -> Int { text.to_int() else fail Mistake.bad_number }
+
+fn parse_deduction(text: Str) -> Deduction {
+  amount = text.to_int() else fail Mistake.bad_deduction
+  Deduction.of(amount) else fail Mistake.bad_deduction
+}
 
 fn only(operands: [Text]) -> Text {
   [operand] = operands else fail Mistake.bad_operands
