@@ -30,6 +30,9 @@ None.
 - `deduct` reads its amount as `add` does, so `+5` is 5 and `-0` is 0. Even `deduct KEY 0` makes a
   missing key a counter of 0.
 - An update to a value of another kind, such as `add` on a tag set, succeeds and has no effect.
+- `chain` shows a key's adds and deducts in the order that they were written, with each run of one of
+  them summed if that fits. An update of another kind joins the last of its kind only if that's among
+  the chain's last 64 updates.
 - A list's limit belongs to each push, and isn't remembered. A limit of 0 is refused, since someone
   who took it for "no limit" would lose the list.
 - An emptied tag set stays until it's deleted. `untag` on a missing key leaves an empty set.

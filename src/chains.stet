@@ -130,6 +130,10 @@ fn Chain.add(edit self, update: Update) {
   if edit self is :updates(pending) { add_pending(edit pending, update) }
 }
 
+// Adds and deducts that take turns make a long chain. If each update of another kind searched all
+// of that for one to join, folding it would take quadratic time.
+const max_lookback = 64
+
 // An update joins the last one of its kind, even past updates of other kinds. That's safe because
 // the key has a value by then, and only one kind has any effect on it. We can't tell which kind
 // that is, so none of them can be dropped.
@@ -142,7 +146,9 @@ fn add_pending(edit pending: List<Update>, update: Update) {
   claim meaning.total(pending) == meaning.total(old pending) + meaning.amount(update)
 
   kind = update.kind()
-  if pending.find_last_where(earlier => earlier.kind() == kind) is some(at) {
+  start = max(pending.size - max_lookback, 0)
+  if pending[start..].find_last_where(earlier => earlier.kind() == kind) is some(offset) {
+    at = start + offset
     if pending[at].absorb(update) {
       prove every beneath: meaning.State, tag: Text {
         meaning.after_updates(beneath, pending, tag)

@@ -21,6 +21,15 @@ test "an add and a deduct keep their order, even with other kinds between them" 
     == :updates([:add(3), :deduct(7), :append("ab"), :add(5)])
 }
 
+test "an update joins one of its kind among the last 64, and otherwise starts anew" {
+  turns = List.filled_by(64, at => if at % 2 == 0 { Update.add(3) } else { Update.deduct(2) })
+  (near, far) = (copy turns[..63], turns)
+  expect folded([Update.append("a")] + near + [:append("b")])
+    == :updates([Update.append("ab")] + near)
+  expect folded([Update.append("a")] + far + [:append("b"), :append("c")])
+    == :updates([Update.append("a")] + far + [:append("bc")])
+}
+
 test "deductions stay separate if their sum doesn't fit, so a large counter stays exact" {
   most = Int.max_value()
   deductions = folded([:deduct(most), :deduct(most), :deduct(1)])

@@ -558,6 +558,34 @@ test "a merge in rounds keeps the deletes and updates of values beneath it" with
   })
 }
 
+// Small amounts keep a counter near zero, where the order of adds and deducts matters.
+fn random_stock_write(edit rng: random.Rng) -> Write {
+  match rng.below(9) {
+    0 => :append(:x)
+    1..=4 => :add(rng.between(-4, 9))
+    else => :deduct(rng.below(7))
+  }
+}
+
+test "merged adds and deducts match a plain model, whatever lies beneath" (seed: u64)
+    with scenarios {
+  beneath: Write = each(:delete, :put_counter(-9), :put_counter(0), :put_counter(9), :put_text(:y))
+  with_store([], () => {
+    var rng = random.new(seed), plain = Model.new()
+    run_all([model.command(:a, beneath), "flush"])
+    plain.write(:a, beneath)
+
+    for upkeep in ["flush", "flush", "merge 2", "flush", "merge 2", "merge"] {
+      writes = List.filled_by([3, 8, 200][rng.below(3)], _ => random_stock_write(edit rng))
+      for write in writes { plain.write(:a, write) }
+      input = as_input(writes.map(write => model.command(:a, write)))
+      expect run_command("db load", input: input) == CommandResult {}
+      run_all([upkeep])
+      expect output_of("get a") == plain.get(:a) and output_of("scan") == plain.scan()
+    }
+  })
+}
+
 test "an interrupted merge in rounds never applies an increment twice" with scenarios {
   with_narrow_merges(five_tables, () => {
     check_all_or_nothing(each("db merge 4", "db merge"), reads: ["db scan"])

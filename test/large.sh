@@ -70,6 +70,29 @@ for key in set list; do
   "$PROGRAM" hot get $key | tr ' ' '\n' | tail -n +2 | cmp - expected
 done
 
+# Adds and deducts that take turns on one key, among updates of another kind. They can't be folded
+# without the value beneath. This would take minutes if each update searched the whole chain.
+"$PROGRAM" stock init
+"$PROGRAM" stock put widgets counter -1000
+"$PROGRAM" stock flush
+awk 'BEGIN {
+  srand(1); count = -1000
+  for (i = 0; i < 500000; i++) {
+    added = int(rand() * 10); wanted = int(rand() * 9)
+    print "add widgets", added; print "deduct widgets", wanted; print "tag widgets mistake"
+    count += added
+    if (count > 0) count = count > wanted ? count - wanted : 0
+  }
+
+  print "counter", count > "expected"
+}' > operations
+timeout 60 "$PROGRAM" stock --log-limit 100000000 load < operations
+for upkeep in flush 'merge 1' merge; do
+  "$PROGRAM" stock $upkeep
+  "$PROGRAM" stock get widgets | cmp - expected
+done
+[ "$("$PROGRAM" stock chain widgets | wc -l)" = 1 ]
+
 # Keys that are each larger than a table's block, and texts that are larger than the log.
 "$PROGRAM" long init
 stem=$(printf '%020000d' 0)
