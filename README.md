@@ -181,7 +181,10 @@ The claims compare the code with the plain definitions in src/meaning.stet.
 **Folding,** for all inputs:
 - A folded chain gives the same result as its operations in order, whatever lies beneath: any value
   of any kind, or none. Folding updates keeps the sum of their increments.
-- Two updates are combined exactly when they're of one kind and, for amounts, the sum fits.
+- Two updates can be combined exactly when they're of one kind and, for amounts, both are adds or both
+  are deducts and the sum fits.
+- A `deduct` lowers a counter that's above zero by its amount, or to zero if that's nearer. It never
+  raises a counter, and never takes one below zero or further below it.
 - A push never leaves a list over its limit, or drops the item that was pushed last.
 
 **Reads and changes,** provided that tables and logs give back the entries that they were given.
@@ -235,9 +238,10 @@ The proofs stop here:
   as if they took turns. That each keeps to one store, even if another takes its name.
 - **Damage.** That it's reported, that a writer checks the log after its wait for the lock, and that
   bytes past the log's committed end aren't taken for damage.
-- That a store from before there were feeds opens, and that `position` and `feeds` don't wait.
-- That a chain is shortened to one update of each kind, and that writes leave far fewer than 200
-  tables.
+- That a store from before there were feeds or `deduct` opens, and that `position` and `feeds` don't
+  wait.
+- That a chain is shortened to one update of each kind, unless its amounts have to stay separate, and
+  that writes leave far fewer than 200 tables.
 
 ### Checked as it runs
 The checksum of all that's read, and the order of the keys that are written to a table.

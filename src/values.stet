@@ -48,6 +48,11 @@ pub fn Value.apply(edit self, update: Update) {
     meaning.of(self, tag) == meaning.after_update(meaning.of(old self, tag), update, tag)
   }
 
+  // A deduct never raises a counter, and never takes one below zero or further below it.
+  claim if update is :deduct(_) and old self is :counter(before) {
+    self is :counter(now) and now <= before and (now >= 0 or now == before)
+  }
+
   // A push never leaves a list over its limit, and never drops the item that was pushed last.
   claim if update is :push(items, limit) and self is :list(list) {
     list.size <= limit and (items.is_empty() or list.items().last() == items.items().last())
