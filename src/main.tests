@@ -168,6 +168,13 @@ test "writes at the same time are both kept" with scenarios {
   })
 }
 
+test "a deduct and another write at the same time take turns" with scenarios {
+  with_store(["put n counter 3"], () => {
+    other = each("db deduct n 2", "db add n -2", "db --log-limit 0 add n 10")
+    check_concurrent("db deduct n 2", other, reads: ["db get n"])
+  })
+}
+
 test "a read gathers operations back to the last full value" with scenarios {
   with_store(
     ["add n 1", "flush", "put n counter 100", "flush", "add n 5", "add n 2", "flush"],
@@ -241,6 +248,21 @@ test "a merge shortens chains without opening the table that has their values" w
   })
 }
 
+// Three tables, in which the first order is for more than there is.
+const stock_tables: List<Text> = [
+  "put n counter 3", "flush",
+  "deduct n 5", "add n 100", "deduct n 1", "flush",
+  "deduct n 2", "flush",
+]
+
+test "a merge joins deducts, but keeps an add between them in its place" with scenarios {
+  with_store(stock_tables + ["merge 2"], () => {
+    expect output_of("chain n")
+      == "table 2: put counter 3\ntable 8: deduct 5\ntable 8: add 100\ntable 8: deduct 3\n"
+    expect output_of("get n") == "counter 97\n"
+  })
+}
+
 test "a merge of all tables leaves only values" with scenarios {
   with_store(three_tables + ["merge"], () => {
     expect output_of("chain n") == "table 8: put counter 104\n"
@@ -261,6 +283,13 @@ test "a merge that leaves nothing makes no table" with scenarios {
 test "an interrupted merge never applies an increment twice" with scenarios {
   with_store(three_tables, () => {
     check_all_or_nothing(each("db merge 2", "db merge"), reads: ["db scan"])
+  })
+}
+
+test "an interrupted deduct or merge counts each deduct once, and in its place" with scenarios {
+  with_store(stock_tables, () => {
+    command = each("deduct n 10", "--log-limit 0 deduct n 10", "merge 2", "merge")
+    check_all_or_nothing("db {command}", reads: ["db get n"])
   })
 }
 
