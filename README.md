@@ -170,8 +170,8 @@ operations on three million keys in about 16 seconds and under 100 MB. A `get` t
 millisecond, and a full merge or scan under 2 seconds. A key's whole value has to fit in memory.
 
 So does its chain, which grows each time that a key goes from `add` to `deduct` or back, until a merge
-reaches its value. Ten million such changes on one key, over a large table, made its `get` take 1.7
-seconds and 1.3 GB. A `flush` and then a full `merge` turn any chain into one value.
+reaches its value. Ten million such changes on one key, over a large table, made its `get` take about
+a second and 1.3 GB. A `flush` and then a full `merge` turn any chain into one value.
 
 ## What's proved, and what's only tested
 
