@@ -176,59 +176,65 @@ a second and 1.3 GB. A `flush` and then a full `merge` turn any chain into one v
 ## What's proved, and what's only tested
 
 ### Proved
-The claims compare the code with the plain definitions in src/meaning.stet.
+The claims compare the code with the plain definitions in src/meaning.stet. They start from operations
+that have been parsed, and stop before anything is printed or an exit code is chosen.
 
 **Folding,** for all inputs:
 - A folded chain gives the same result as its operations in order, whatever lies beneath: any value
-  of any kind, or none. Folding updates keeps the sum of their increments.
-- Two updates can be combined exactly when they're of one kind and, for amounts, both are adds or both
-  are deducts and the sum fits.
-- A `deduct` lowers a counter that's above zero by its amount, or to zero if that's nearer. It never
-  raises a counter, and never takes one below zero or further below it.
+  of any kind, or none. Folding updates keeps the sum of their adds.
+- Two updates can be combined exactly when they're for the same kind of value. For a counter, they also
+  have to be both adds or both deducts, with a sum that fits in 64 bits.
+- A `deduct` lowers a counter that's above zero by its amount, but stops at zero. It never raises a
+  counter, and never takes one below zero or further below it.
 - A push never leaves a list over its limit, or drops the item that was pushed last.
 
-**Reads and changes,** provided that tables and logs give back the entries that they were given.
-`agree` in src/stored.stet says exactly what that takes on trust.
+**Reads and changes.** These and the rules for feeds assume that tables and logs give back the entries
+that they were given (`agree` in src/stored.stet).
 - `get` finds the value that the key's operations give when they're applied once each, oldest first.
   It reads the files of a single manifest, and skips none that could change the value.
 - `scan` finds the same values, for just the keys that have the prefix and a value, once each and
   in order.
-- The manifest that a write or a `load` commits gives the earlier values with its operations applied
-  once each, in order, however they were batched, flushed and merged on the way.
-- The manifest that a flush or a merge commits gives every key the value that it had, whatever lies
-  in the older tables and however many rounds it takes. A merge leaves those older tables in place.
+- A write or a `load` commits the earlier values with its operations applied once each, in order,
+  however they were batched, flushed and merged on the way.
+- A flush or a merge changes no key's value, whatever lies in the older tables. A merge of the newest
+  tables leaves the older ones in place.
 
-**Feeds,** with that same proviso.
-- The manifest that a feed's write or `load` commits gives the earlier values with just the lines after
-  the position applied, once each and in order. That's the position that it found once it had the lock.
-- The same manifest moves that position to the last line taken, and moves no other. It's the position
+**Feeds.**
+- A feed's write or `load` applies just the lines after the feed's position, once each and in order.
+  It goes by the position that it finds once it has the lock.
+- The same commit moves that position to the last line taken, and moves no other. That's the position
   that the command reports.
-- It commits nothing after a gap, or after a bad line, even one that it would skip. It only succeeds by
-  a commit, and only if it has found the log undamaged, even when it takes no line.
+- It commits nothing after a gap, or after a bad line, even one that it would skip. Even if it takes no
+  line, it only succeeds by checking the log and committing.
 - A plain write or `load`, a flush, a merge and `init` keep every position. `seek` sets just the one,
   and changes no value. No other command moves a position back.
 
-**Commits.** These are about the calls that a command makes, and their order.
-- A write, `load`, `seek`, flush or merge takes the lock before it loads the manifest. It commits at most
-  once, and succeeds exactly when that commit does. A `load` doesn't commit after a bad line, or
-  before it has used all of its input. It only takes a line once that line's break has arrived.
+**Commits.** These are about the steps that a command takes, and their order.
+- A write, `load`, `seek`, flush or merge takes the lock before it reads the manifest. It commits at most
+  once, and the change succeeds exactly when that commit does.
+- A `load` doesn't commit after a bad line, or before it has reached the end of its input. It only takes
+  a line once that line's break has arrived.
 - Each new table, its name and any new bytes in the log are synced before the commit, which renames a
   whole manifest into place. A manifest reads back as it was written.
-- Until then, the command only writes new files or past the log's committed end, and only removes
-  files whose numbers no manifest has given out. Afterward it removes none that the new one names.
-- A commit only adds to the log, or replaces it, if the command has read all that was committed to
-  that log and found the checksum that the manifest gives.
+- Before its commit, a command only writes new files or past the log's committed end, and only removes
+  tables and logs that are newer than the manifest that it found. Afterward it removes none that the
+  new manifest names.
+- A commit only adds to the log, or replaces it, if the command has read that log and found its
+  checksum right.
 - A write or a `load` opens a table only to merge it, and decodes the log only to flush it.
 - No command takes a store past 200 tables, all of which a reader has to keep open.
 - `init` never replaces a manifest with a different one.
 
 ### Only tested
 The proofs stop here:
-- **The formats of tables and logs,** which is that proviso. Generated entries of every kind are
-  written and read back, and a script tries large stores, keys and values.
-- **Splitting lines, parsing and printing,** and which function each command calls. Whole runs are
-  compared with a plain model, and so are inputs that are cut at every byte. That covers
-  counting a feed's lines, the rest of what its commands print, and which options they refuse.
+- **That tables and logs give back their entries.** Generated entries of every kind are written and
+  read back, and a script tries large stores, keys and values.
+- **Input and output.** That a `load` parses every line of its input just once, what each line or
+  command is taken to mean, which options are refused, and all that's printed, such as a feed's counts.
+  Whole runs are compared with a plain model, and so are inputs that are cut at every byte.
+- **Exit codes.** That 0 means that a change was made, and that 2, 3 and 5 mean that it wasn't.
+- **Files' names.** The rules on removing files go by their numbers. Reading a file's number from its
+  name is only tested.
 - **That commands succeed.** The proofs allow any of them to fail, or never to end.
 - **Crashes.** That the order above is enough, so that a kill, a power cut or a failing disk never
   doubles an increment or loses an acknowledged write. Simulations try those at each file operation.
@@ -240,8 +246,8 @@ The proofs stop here:
   bytes past the log's committed end aren't taken for damage.
 - That a store from before there were feeds or `deduct` opens, and that `position` and `feeds` don't
   wait.
-- That a chain is shortened to one update of each kind, unless its amounts have to stay separate, and
-  that writes leave far fewer than 200 tables.
+- That chains do get shorter where their updates can be combined, and that writes leave far fewer than
+  200 tables.
 
 ### Checked as it runs
 The checksum of all that's read, and the order of the keys that are written to a table.
