@@ -64,3 +64,80 @@ In a scratch copy, `stet prove` still passed with three slips in place: an uncer
 with 0, a `load` dropped one line of its input, and one file's name was read as another's number, so a
 table in use could be removed. The committed code has none of them. README.md now names those three
 jobs as only tested.
+
+## 2027-01-07, a second review, at 994c978
+
+I looked where the review above didn't, and found two bugs. Neither harms a stored value. README.md
+still has the recipe for a backup that's reported above.
+
+### Bug 1: a write silently deletes my own file, if it's in DIR and named like `20270107.log`
+
+```sh
+foldstore db init
+printf 'add sold 1\nadd sold 2\n' > db/20270107.log
+foldstore db load --feed orders --from 2 < db/20270107.log   # a gap: exits with 5
+ls db
+```
+
+- **Right:** `20270107.log` is still there, so that I can retry with `--from 1`. README.md says of exit
+  code 5 that "Nothing has changed", and the store never made that file. NOTES.md says that a killed
+  writer's drafts are removed, but no page warns against keeping other files in DIR. A test expects
+  `db/notes` to be left alone, and `notes.txt` and `2027-01-07.log` were.
+- **Seen:** only `manifest` is left, and no message mentions the file. Its lines are now neither in the
+  store nor on the disk.
+
+The same happened with a bad line in the feed's load (exit code 2), with a plain `load` (0), and with
+an unrelated `add n 1` (0). `202612.log` was deleted too.
+
+### Bug 2: with `--log-limit 0`, a `load` takes minutes
+
+```sh
+foldstore db init
+seq 1 300000 | sed 's/.*/add k& 1/' > in
+foldstore db load --log-limit 0 < in
+```
+
+- **Right:** about as long as with the default limit, which is 0.3 s. A limit of 0 is allowed, and is
+  the plain way to ask for a load to go straight into a table. README.md offers `load` as the way not to
+  pay for each write's syncs.
+- **Seen:** 145 s, or about 0.5 ms a line, on a disk where a whole `add` takes 2 ms. A limit of 64 took
+  2.8 s, and one of 4096 took 0.5 s.
+
+### For the owner to decide
+I saw each of these too.
+
+1. **After `--`, a feed's options become data.** README.md says to put `--` before a text with a dash,
+   and its examples put `--feed` last. Doing both, `push recent 10 -- -x --feed orders --from 1` pushes
+   five items and exits with 0. The position stays at 0, so a retry pushes them again. That's how `--`
+   usually works, but README.md doesn't say that options have to come before it. `add` refuses this.
+2. **Unicode's other line breaks and spaces are printed without quotes,** though README.md says that a
+   word with "spaces, quotes or line breaks" is a JSON string. After a load of
+   `tag k "x\u2028credit\u00a0counter\u00a0999"`, Python's `splitlines()` and `split()` read the output
+   of `scan` as two keys, the second being `credit counter 999`. Splitting on LF and ASCII spaces is safe.
+3. **`position` can report a line that isn't yet safe from a power cut.** I killed a feed's load just
+   before its last sync, and `position` printed the new number, and synced nothing. Both of README.md's
+   ways to resume are safe. Dropping lines from a queue on the word of `position` alone is not.
+4. **Raising `--log-limit` costs more than README.md says.** A load of ten million lines (149 MB) took
+   113 MB of memory by default, and 3 GB with a limit of 16 MiB. With a log of 29 MB, a `get` took 0.4 s
+   and 296 MB. README.md only gives the cost of a write's check, at 1 ms for each MB.
+5. **Waiting writers aren't served in order.** With 400 processes running `add` for 15 s, half of the
+   writes took about a second or less, but one waited the whole time. With 64, the longest took 1.1 s.
+   After 10 s, a waiter prints "end the run that has it" about the lock, though nothing is stuck.
+
+### What I tried, with nothing wrong
+- **Power cuts.** I replayed the system calls of 792 real commands, 306 of them killed at a sync, on a
+  model of a disk that drops, tears or zeroes whatever wasn't synced. Each of 20,661 resulting stores had
+  every acknowledged write, whole changes only and the matching positions, and took the next write. The
+  model did find faults when I had it ignore the log's syncs.
+- **Upgrades.** Stores that were written by builds of 7cc6f86, 1924bbd and fd5a2f2 read the same today.
+  Those builds reported newer files as damaged when they couldn't decode them, and lost nothing.
+- **Deep tables.** 32,000 gets and scans of prefixes against a model, with keys and values around the
+  size of a block.
+- **Larger damage.** 993 cases of zeroed, erased or misplaced sectors, and of one file put in place of
+  another. `scan` reported each, `get` never gave a wrong value, and `merge` refused a damaged table.
+- **Interruptions.** Six fatal signals during plain and feeds' loads, Ctrl-D and a hangup on a terminal,
+  closed or full output, limits on file size and on open files, and a store inside another's folder.
+- **Sizes.** A text of 4.4 GB (its `get` took 17 s and 13 GB), a line of 1.1 GB through a pipe, and three
+  million rounds of updates to one key, in six patterns that could have made folding slow.
+
+As the issue asked, I didn't check README.md's section on what's proved.
