@@ -5,8 +5,8 @@ import random
 import sim
 import tasks
 import server/scenarios {
-  power_loss, CommandResult, check_all_or_nothing, check_concurrent, main_host, read_file_bytes,
-  remove_file, run_command, start_command, write_file,
+  power_loss, CommandResult, check_all_or_nothing, check_concurrent, main_host, read_file,
+  read_file_bytes, remove_file, run_command, start_command, write_file,
 }
 import ./model { Key, Model, Write }
 
@@ -804,6 +804,19 @@ test "a killed writer's drafts go at once, but replaced files wait for a commit"
 
     run_all(["add n 1"])
     expect stored_names() == ["000002.table", "000003.log", "manifest"]
+  })
+}
+
+test "a write leaves my own file alone, though it's named like a log or a table" with scenarios {
+  with_store([], () => {
+    (path, orders) = (each("db/20270107.log", "db/202612.log", "db/20270107.table"), "add sold 1\n")
+    write_file(path, orders)
+    expect run_command("db load --feed orders --from 2", input: orders)
+      == gap("orders", expected: 1, from: 2)
+    expect read_file(path) == orders
+
+    run_all(["add n 1"])
+    expect read_file(path) == orders
   })
 }
 
