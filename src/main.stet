@@ -54,12 +54,19 @@ claim before manifests.commit(_, manifest) {
 
 // Until a commit has succeeded, only files that no manifest has named yet are removed. After it,
 // none that it names is. A commit that failed may still count, so nothing is removed after that.
-claim before writers.remove_file(_, name) {
+claim before writers.Writer.remove_file(_, name) {
   manifests.commit never failed
     and manifests.file_number(name) is some(number)
     and (every manifests.commit(_, committed) returned _ { not committed.names(number) })
     and (manifests.commit called
       or (last manifests.load returned loaded and number >= loaded.next_number))
+}
+
+// A file is left alone if its number is more than 10,000 past the last that the store has used,
+// counting the change in progress.
+claim before writers.Writer.remove_file(writer, name) {
+  last_used = writer.manifest.next_number - 1
+  manifests.file_number(name) is some(number) and number - last_used <= 10_000
 }
 
 // A line is only taken from the input once its line break has arrived, and nothing else is parsed.
@@ -79,7 +86,7 @@ claim never uses files except [
   io.Folder.lock,
   logs.append,
   manifests.commit,
-  writers.remove_file,
+  writers.Writer.remove_file,
   tables.Builder.create,
   tables.Builder.add,
   tables.Builder.finish,

@@ -820,6 +820,35 @@ test "a write leaves my own file alone, though it's named like a log or a table"
   })
 }
 
+// Names that come close to the store's own.
+const near_misses: List<Text> = [
+  "9.log", "0000009.log", "+00009.log", "000009.LOG", "000009.log.1", "000009", "manifest.old",
+]
+
+test "no command touches a file unless its name is the store's" (further: u32) with scenarios {
+  // Each with its exit code, and the last number that the store has used by its end.
+  (command, exit_code, last_used) = each(
+    ("init", 0, 5),
+    ("scan", 0, 5),
+    ("add n 1", 0, 5),
+    ("add n 1 --feed q --from 2", 5, 5),
+    ("seek q 1", 0, 5),
+    ("load", 2, 5),
+    ("merge", 0, 6),
+    ("flush", 0, 7),
+    (merging_write, 0, 8),
+  )
+
+  with_store(two_tables_and_a_log, () => {
+    numbers = [last_used + 10_001, last_used + 10_002 + further].map(number => number.zero_pad(6))
+    mine = near_misses + numbers.flat_map(number => ["{number}.log", "{number}.table"])
+    for name in mine { write_file("db/{name}", "my {name}") }
+
+    expect run_command("db {command}", input: "add n 1\nbad\n").exit_code == exit_code
+    for name in mine { expect read_file("db/{name}") == "my {name}" }
+  })
+}
+
 fn files_in(folder: Path) -> List<(Text, List<u8>)> {
   main_host().run_function(() => {
     io.list_names(folder).map(name => (copy name, io.read("{folder}/{name}")))

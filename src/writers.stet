@@ -53,40 +53,40 @@ pub fn change<T: Owned, E>(
 
   // Older files have to wait for our own commit. The last writer may have been killed before its
   // manifest was durable, and then a power cut would bring back the one that names them.
-  remove_unused(writer.folder, committed, from: writer.first_draft)
+  writer.remove_unused(committed, from: writer.first_draft)
   outcome = work(edit writer) catch failure {
-    tidy(writer.folder, committed, from: committed.next_number)
+    writer.tidy(committed, from: committed.next_number)
     fail failure
   }
 
   manifests.commit(writer.folder, writer.manifest)
-  tidy(writer.folder, writer.manifest, from: 0)
+  writer.tidy(writer.manifest, from: 0)
   outcome
 }
 
 // This can't change how a write ends. A failure after a commit would invite a second increment.
-fn tidy(folder: io.Folder, manifest: Manifest, from: Size) {
-  remove_unused(folder, manifest, from) catch e {
+fn Writer.tidy(self, manifest: Manifest, from: Size) {
+  @remove_unused(manifest, from) catch e {
     Log.line("foldstore: couldn't remove unused files, so the next write will: {e}")
   }
 }
 
 // Removes the store's files from this number on that the manifest doesn't name.
-fn remove_unused(folder: io.Folder, manifest: Manifest, from: Size) {
-  claim before remove_file(_, name) {
+fn Writer.remove_unused(self, manifest: Manifest, from: Size) {
+  claim before Writer.remove_file(_, name) {
     manifests.file_number(name) is some(number) and number >= from and not manifest.names(number)
   }
 
-  for name in folder.list_names() {
+  for name in @folder.list_names() {
     if manifests.file_number(name) is some(number)
         and number >= from
         and not manifest.names(number) {
-      remove_file(folder, name)
+      @remove_file(name)
     }
   }
 }
 
-fn remove_file(folder: io.Folder, name: Str) { folder.remove(name, durable: false) }
+fn Writer.remove_file(self, name: Str) { @folder.remove(name, durable: false) }
 
 pub fn Writer.set_position(edit self, feed: Str, position: Position) {
   @manifest.set_position(feed, position)
@@ -204,7 +204,7 @@ fn Writer.merge_from(edit self, first: Size) {
   proof merging_keeps_values(old @manifest, @manifest, first, merged)
 
   // A long change may merge tables that it made itself, and they needn't wait for the commit.
-  remove_unused(@folder, @manifest, from: @first_draft)
+  @remove_unused(@manifest, from: @first_draft)
 }
 
 // Folds the sources, oldest first, into a new table. Returns none if nothing is left of them.
