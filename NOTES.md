@@ -20,6 +20,8 @@ None.
 11. When a feed's write succeeds, the position and its writes are on the disk, even if every line was
     skipped.
 12. A `deduct` never raises a counter, and never takes one below zero or further below it.
+13. No command removes or changes a file of mine, unless README.md says that its name is the store's.
+14. What a killed write leaves behind never stops a later one.
 
 ## Other rules that a user would notice
 - Keys, texts, tags and items are UTF-8, may be empty, and have no size limit. Keys and tags are
@@ -49,8 +51,11 @@ None.
   missing. But a feed's write or `load` vouches for earlier lines too, so it refuses a damaged log
   even if it takes none. `merge`, `init`, `files`, `seek`, `position` and `feeds` don't look at the log.
 - The manifest alone says what's in the store. A folder that has lost it counts as no store, though
-  `init` refuses it. If an older one is put back by itself, the next write removes the newer files.
-  It takes them for a killed writer's drafts, which go even if the write is then refused.
+  `init` refuses it. If an older one is put back by itself, the next write removes the newer files,
+  up to 10,000 numbers on. It takes them for a killed writer's drafts, which go even if the write is then
+  refused.
+- If a killed `load` had used more than 10,000 numbers, its later drafts stay on the disk until the store
+  comes within 10,000 of them.
 - `init` on an existing store changes nothing. No other command creates a store.
 - A command keeps to the folder that it opened, even if that's moved or another store takes its name
   while the command runs or waits for its turn. DIR may be a symbolic link, but the files in it may not.

@@ -92,6 +92,16 @@ Don't use hard links for that. Nothing repairs a damaged store, so restore it fr
 A store is kept private by its folder's permissions, as with `chmod 700 db`. Those of its files
 aren't enough, since new tables and logs follow the writer's umask.
 
+**Keep your own files out of DIR.** The store takes these names for its own, and a command may remove or
+change such a file even if it's then refused:
+- `manifest` and `manifest.new`.
+- A number and then `.log` or `.table`, such as `000012.log` or `1234567.table`, unless that number is
+  more than 10,000 past the last one that the store has used, counting the write in progress. The number
+  is padded with zeros to six digits, and no further.
+
+Every other file is left alone. But each flush or merge uses up more numbers, as `files` shows, so a
+busy store will in time reach a name like `202612.log`.
+
 | Exit code | Meaning |
 |-|-|
 | 0 | It's done, and a write is on the disk |
@@ -219,6 +229,8 @@ that they were given (`agree` in src/stored.stet).
 - Before its commit, a command only writes new files or past the log's committed end, and only removes
   tables and logs that are newer than the manifest that it found. Afterward it removes none that the
   new manifest names.
+- No command removes a log or a table whose number is more than 10,000 past the last that its writer has
+  counted to.
 - A commit only adds to the log, or replaces it, if the command has read that log and found its
   checksum right.
 - A write or a `load` opens a table only to merge it, and decodes the log only to flush it.
@@ -234,7 +246,8 @@ The proofs stop here:
   Whole runs are compared with a plain model, and so are inputs that are cut at every byte.
 - **Exit codes.** That 0 means that a change was made, and that 2, 3 and 5 mean that it wasn't.
 - **Files' names.** The rules on removing files go by their numbers. Reading a file's number from its
-  name is only tested.
+  name is only tested. So is that a writer counts no further than the numbers that it uses, and that
+  a killed write's files never stop a later one.
 - **That commands succeed.** The proofs allow any of them to fail, or never to end.
 - **Crashes.** That the order above is enough, so that a kill, a power cut or a failing disk never
   doubles an increment or loses an acknowledged write. Simulations try those at each file operation.

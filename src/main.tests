@@ -5,8 +5,8 @@ import random
 import sim
 import tasks
 import server/scenarios {
-  power_loss, CommandResult, check_all_or_nothing, check_concurrent, main_host, read_file,
-  read_file_bytes, remove_file, run_command, start_command, write_file,
+  power_loss, CommandResult, HostProcess, check_all_or_nothing, check_concurrent, main_host,
+  read_file, read_file_bytes, remove_file, run_command, start_command, write_file,
 }
 import ./model { Key, Model, Write }
 
@@ -804,6 +804,49 @@ test "a killed writer's drafts go at once, but replaced files wait for a commit"
 
     run_all(["add n 1"])
     expect stored_names() == ["000002.table", "000003.log", "manifest"]
+  })
+}
+
+// Starts a load whose lines each make a table, and returns once it has used over 10,000 numbers.
+fn start_long_load() -> HostProcess {
+  load = start_command("db --log-limit 0 load")
+  load.type_text("add n 1\n".repeat(long_load_lines))
+  expect load.wait_for_exit(1h) is none
+  expect stored_names().any(name => (manifests.file_number(name) else 0) > 10_001)
+  load
+}
+
+const long_load_lines = 5000
+
+test "a refused load removes its drafts, however many numbers it has used" with scenarios {
+  with_store([], () => {
+    load = start_long_load()
+    load.type_text("bad\n")
+    expect load.wait_for_exit(1h) == 2 and stored_names() == ["manifest"]
+  })
+}
+
+test "a killed load's drafts don't stop a later one, however far ahead they are" with scenarios {
+  with_store([], () => {
+    start_long_load().signal(:kill)
+
+    // The same input needs the same numbers.
+    retry = start_long_load()
+    retry.close_input()
+    expect retry.wait_for_exit(1h) == 0
+    expect output_of("get n") == "counter {long_load_lines}\n"
+    expect stored_names().size == output_of("files").lines().size + 1
+  })
+}
+
+test "a draft is removed up to 10,000 past the last number, counting the write's own"
+    with scenarios {
+  (command, name) = each(("add n 1", "010005"), (merging_write, "010008"))
+  with_store(two_tables_and_a_log, () => {
+    path = "db/{name}.{each("log", "table")}"
+    write_file(path, "draft")
+    run_all([command])
+    expect read_file(path) is none
   })
 }
 

@@ -19,6 +19,10 @@ import ./tiers
 // A merge of more tables than this is done in rounds, so that it doesn't run out of open files.
 pub type MergeWidth = Int where it >= 2
 
+// A killed writer's drafts are looked for this far past the last number that has been used. A file
+// that's further on may be a user's, such as 20270107.log.
+const draft_reach = 10_000
+
 pub data Settings {
   log_limit: Size,  // A write that would make the log larger than this goes to a table with it.
   merge_width: MergeWidth,
@@ -71,15 +75,16 @@ fn Writer.tidy(self, manifest: Manifest, from: Size) {
   }
 }
 
-// Removes the store's files from this number on that the manifest doesn't name.
+// Removes the store's files that the manifest doesn't name, from this number as far as the reach.
 fn Writer.remove_unused(self, manifest: Manifest, from: Size) {
   claim before Writer.remove_file(_, name) {
     manifests.file_number(name) is some(number) and number >= from and not manifest.names(number)
   }
 
+  last_used = @manifest.next_number - 1
   for name in @folder.list_names() {
     if manifests.file_number(name) is some(number)
-        and number >= from
+        and from <= number <= last_used + draft_reach
         and not manifest.names(number) {
       @remove_file(name)
     }
@@ -203,7 +208,9 @@ fn Writer.merge_from(edit self, first: Size) {
   @manifest.replace_tables(first, merged)
   proof merging_keeps_values(old @manifest, @manifest, first, merged)
 
-  // A long change may merge tables that it made itself, and they needn't wait for the commit.
+  // A long change may merge tables that it made itself, and they needn't wait for the commit. This
+  // also clears the drafts that have come within reach. A change can't make much more than
+  // `tiers.max_tables` tables without a merge, so it never catches up with one.
   @remove_unused(@manifest, from: @first_draft)
 }
 
