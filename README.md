@@ -86,8 +86,11 @@ changes nothing. It reads no table unless it merges, so it may not notice a dama
 reads the whole log into memory. That takes about 0.2 ms at the default limit, and 1 ms for each MB
 if you raise it.
 
-To back up a store that's in use, keep writers out while you copy it: `flock db cp -R db backup`.
-Don't use hard links for that. Nothing repairs a damaged store, so restore it from a backup.
+To back up a store that's in use, keep writers out while you copy it:
+`mkdir -m 700 backup && flock db/. cp -R db/. backup`. That makes a separate copy that only you can read,
+even if `db` is a symbolic link. If `backup` already exists, it fails and leaves that alone. If the copying
+fails, remove the unfinished `backup`. Don't use hard links for a backup. Nothing repairs a damaged store,
+so restore it from one.
 
 A store is kept private by its folder's permissions, as with `chmod 700 db`. Those of its files
 aren't enough, since new tables and logs follow the writer's umask.
@@ -257,6 +260,7 @@ The proofs stop here:
   as if they took turns. That each keeps to one store, even if another takes its name.
 - **Damage.** That it's reported, that a writer checks the log after its wait for the lock, and that
   bytes past the log's committed end aren't taken for damage.
+- **Backups.** A script follows the recipe above, on folders and links.
 - That a store from before there were feeds or `deduct` opens, and that `position` and `feeds` don't
   wait.
 - That chains do get shorter where their updates can be combined, and that writes leave far fewer than

@@ -49,7 +49,8 @@ for _ in 1 2 3; do
 done
 
 for n in $(seq 20); do
-  flock db cp -R db "backup$n"
+  mkdir -m 700 "backup$n"
+  flock db/. cp -R db/. "backup$n"
   check "backup$n"
 done
 
