@@ -146,6 +146,16 @@ test "the help lists deduct" with scenarios {
   })
 }
 
+test "-h isn't taken for a write that was made, or for a value" with scenarios {
+  with_store([], () => {
+    result = run_command(each("db append note -h", "db get -h", "db get --help"))
+    expect result.exit_code == 2 and result.stdout == "" and result.stderr.starts_with("usage")
+
+    run_all(["append note -- -h"])
+    expect output_of("scan") == "note text -h\n"
+  })
+}
+
 test "init leaves an existing store as it is" with scenarios {
   with_store(["add n 5", "init"], () => { expect output_of("get n") == "counter 5\n" })
 }
