@@ -1,7 +1,9 @@
 # Notes
 
 ## Open questions about the spec
-None.
+- Should a help flag that comes *before* the command's name, as in `foldstore db -h add n 1`, exit with 2
+  as well? It's taken for `foldstore db --help`, and not for a write, so it prints the general help,
+  writes nothing and exits with 0.
 
 ## Rules that must always hold
 1. A read gives what my operations give when they're applied one by one, in the order I wrote them.
@@ -22,6 +24,7 @@ None.
 12. A `deduct` never raises a counter, and never takes one below zero or further below it.
 13. No command removes or changes a file of mine, unless README.md says that its name is the store's.
 14. What a killed write leaves behind never stops a later one.
+15. A write that exits with 0 has been made, or was skipped by its feed.
 
 ## Other rules that a user would notice
 - Keys, texts, tags and items are UTF-8, may be empty, and have no size limit. Keys and tags are

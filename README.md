@@ -41,6 +41,10 @@ dropped.
 
 Each begins with `foldstore DIR`. Put `--` before a key or a text that starts with a dash.
 
+`foldstore --help` lists them, and `foldstore DIR help COMMAND` describes one. After a command's name,
+`-h` or `--help` prints its help on standard error, changes nothing and exits with 2, so that a script
+can't take it for success. After `--`, or as the name given to `--feed`, they're ordinary text.
+
 | Command | What it does |
 |-|-|
 | `init` | Makes an empty store in a new or empty folder |

@@ -4,6 +4,7 @@ import io
 import system
 import ./batches { Batch }
 import ./feeds { Gap, Origin, PastLastNumber, Receipt, Turn }
+import ./help
 import ./loading { BadLine }
 import ./logs
 import ./manifests { Damaged, LineNumber, NoStore, Position, Uncertain }
@@ -321,10 +322,20 @@ fn report(exit: Exit, message: Str) -> u8 {
   io.report(exit.code, "foldstore: {system.unquoted_line(message)}")
 }
 
+// A script mustn't take a command's help for its success, or for its output.
+fn report_usage(stop: cli.Error) -> u8 {
+  if not help.is_flag_after_command(stop, Env.args().map(argument => "{argument}")) {
+    return cli.report(stop)
+  }
+
+  for line in stop.help { Log.line(line) }
+  Exit.bad_request.code
+}
+
 fn main() -> u8 { run_command_line(merge_width: 64) }
 
 fn run_command_line(merge_width: MergeWidth) -> u8 {
-  options = cli.read<Options>("foldstore") catch e { return cli.report(e) }
+  options = cli.read<Options>("foldstore", prints_help: false) catch e { return report_usage(e) }
   settings = Settings { log_limit: options.log_limit, merge_width }
   exit = run(options.folder.path(), settings, options.origin(), options.command) catch failure {
     return match failure {
