@@ -338,6 +338,25 @@ test "a scan folds every file, in key order, and leaves out deleted keys" with s
   })
 }
 
+test "Unicode's line breaks and spaces can't make a tag read as another key" with scenarios {
+  with_store([], () => {
+    input = as_input([
+      `tag k "x\u2028credit\u00a0counter\u00a0999"`,
+      "put city text 東京\u{3000}駅",
+      `put "a\u0085b" text café`,
+      `put p text "one two\u2029"`,
+    ])
+
+    expect run_command("db load", input: input) == CommandResult {}
+    expect output_of("scan") == as_input([
+      `"a\u0085b" text café`,
+      "city text \"東京\u{3000}駅\"",
+      "k tags \"x\\u2028credit\u{a0}counter\u{a0}999\"",
+      `p text "one two\u2029"`,
+    ])
+  })
+}
+
 // Three tables, of which only the oldest has full values.
 const three_tables: List<Text> = [
   "put n counter 100", "put s tags a b", "put l list 1 2 3", "put d text x", "flush",
