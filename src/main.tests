@@ -357,6 +357,23 @@ test "Unicode's line breaks and spaces can't make a tag read as another key" wit
   })
 }
 
+test "every command quotes such a word, wherever it stands" with scenarios {
+  (word, shown) = each(("a\u{2028}", `"a\u2028"`), ("\u{a0}", "\"\u{a0}\""))
+  (write, operation, value) = each(
+    ("append {word} {word}", "append", "text"),
+    ("tag {word} {word}", "tag", "tags"),
+    ("push {word} 1 {word}", "push 1", "list"),
+    ("put {word} text {word}", "put text", "text"),
+  )
+
+  with_store([write, "seek {word} 1"], () => {
+    expect output_of("get {word}") == "{value} {shown}\n"
+    expect output_of("scan") == "{shown} {value} {shown}\n"
+    expect output_of("chain {word}") == "log: {operation} {shown}\n"
+    expect output_of("feeds") == "{shown} 1\n"
+  })
+}
+
 // Three tables, of which only the oldest has full values.
 const three_tables: List<Text> = [
   "put n counter 100", "put s tags a b", "put l list 1 2 3", "put d text x", "flush",
