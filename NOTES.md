@@ -25,6 +25,7 @@
 13. No command removes or changes a file of mine, unless README.md says that its name is the store's.
 14. What a killed write leaves behind never stops a later one.
 15. A write that exits with 0 has been made, or was skipped by its feed.
+16. Each key that `scan` prints is one line, whatever its text, even by Unicode's line breaks.
 
 ## Other rules that a user would notice
 - Keys, texts, tags and items are UTF-8, may be empty, and have no size limit. Keys and tags are
@@ -73,4 +74,5 @@
   From a file it takes its turn at once.
 - A feed's `load` from a pipe may use about 6 MB more than a plain one, so that a short, slow one holds
   up no other writer.
+- The message for a gap quotes a feed's name as `feeds` does.
 - A feed at position 0 is the same as one that was never used, so `seek NAME 0` forgets it.

@@ -69,6 +69,10 @@ An update to a missing key starts from zero or empty. An update to a value of an
 effect. In `load` and in output, a word that's empty or has spaces, quotes or line breaks is a JSON
 string.
 
+In output, that goes for Unicode's spaces and line breaks too, so each key that `scan` prints is one line.
+The line breaks are written as `\u0085`, `\u2028` and `\u2029`. The spaces, which are U+00A0, U+1680,
+U+2000 to U+200A, U+202F, U+205F and U+3000, are written as themselves. `load` splits on none of these.
+
 With `deduct`, 10 less 4 is 6, and 3 less 5 is 0. What it couldn't take is forgotten, and a counter
 that's at or below zero stays as it is. **It doesn't tell you whether there was enough.** Like any
 write, it doesn't look up its key, so it succeeds either way.

@@ -3,6 +3,13 @@ import json
 
 const blank = ascii_set(" \t")
 
+// The line breaks that JSON itself doesn't escape.
+const unicode_breaks: List<(Text, Text)> = [
+  ("\u{85}", `\u0085`),
+  ("\u{2028}", `\u2028`),
+  ("\u{2029}", `\u2029`),
+]
+
 // Returns none if a quoted word is malformed.
 pub fn split(line: Str) -> List<Text>? {
   var words = List<Text>(), at = line.skip(0, blank)
@@ -36,8 +43,19 @@ fn unquote(quoted: Str) -> Text? {
 }
 
 pub fn quote(word: Str) -> Text {
-  is_plain = not word.is_empty() and word.bytes.all(byte => byte > ' ' and byte != '"')
-  if is_plain { word } else { json.encode(word) }
+  if is_plain(word) { return word }
+
+  var quoted = json.encode(word)
+  for (line_break, escape) in unicode_breaks {
+    if quoted.contains(line_break) { quoted = quoted.replace(line_break, escape) }
+  }
+
+  quoted
+}
+
+// `is_space` knows all of Unicode's spaces and line breaks.
+fn is_plain(word: Str) -> Bool {
+  not word.is_empty() and word.chars.all(char => char > ' ' and char != '"' and not char.is_space())
 }
 
 pub fn join(words: [Text]) -> Text { words.map(word => quote(word)).join(" ") }
