@@ -524,6 +524,15 @@ test "a load with a bad line changes nothing" with scenarios {
   })
 }
 
+test "a load doesn't make a table for each line when the log's limit is small" with scenarios {
+  with_store([], () => {
+    input = as_input(List.filled_by(300, at => "add k{at + 1} 1"))
+    load = "db load --log-limit {each(0, 1)}{each("", " --feed q --from 1")}"
+    expect run_command(load, input: input).exit_code == 0
+    expect stored_names().filter(name => name.ends_with(".table")) == ["000002.table"]
+  })
+}
+
 fn cut_short(line_number: Int) -> CommandResult {
   refusal(2, "line {line_number}: expected a line break, so the input may have been cut short")
 }
