@@ -533,6 +533,29 @@ test "a load doesn't make a table for each line when the log's limit is small" w
   })
 }
 
+type SmallLimit = Int where 0 <= it < 262_144
+
+test "a load's work on the disk doesn't grow with its lines" (limit: SmallLimit, seed: u64)
+    with scenarios {
+  load = "db load --log-limit {limit}{each("", " --feed q --from 1")}"
+  with_store(["add a 1"], () => {
+    var rng = random.new(seed), plain = Model.new()
+    writes = List.filled_by(1 + rng.below(1000), _ => model.random_write(edit rng))
+    input = as_input(writes.map(((key, write)) => model.command(key, write)))
+
+    // That's enough for one flush and its commit.
+    (result, overran) =
+      sim.pause_at_file_operation(80, 1m, () => run_command(load, input: input), _ => true)
+    expect result.exit_code == 0 and overran is none
+
+    plain.write(:a, :add(1))
+    for (key, write) in writes { plain.write(key, write) }
+    expect output_of("scan") == plain.scan()
+    expect main_host().run_function(() => manifests.load(manifests.open_to_read("db"))).log.size
+      <= limit
+  })
+}
+
 fn cut_short(line_number: Int) -> CommandResult {
   refusal(2, "line {line_number}: expected a line break, so the input may have been cut short")
 }
