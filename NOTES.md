@@ -26,6 +26,7 @@
 14. What a killed write leaves behind never stops a later one.
 15. A write that exits with 0 has been made, or was skipped by its feed.
 16. Each key that `scan` prints is one line, whatever its text, even by Unicode's line breaks.
+17. A write that adds anything never leaves the log past its limit.
 
 ## Other rules that a user would notice
 - Keys, texts, tags and items are UTF-8, may be empty, and have no size limit. Keys and tags are

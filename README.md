@@ -83,11 +83,12 @@ told from a whole one, and is accepted. If that matters, write the input to a fi
 its program has succeeded.
 
 The program that feeds a `load` mustn't itself write to that store. A `load` keeps other writers out
-once it has read 4 MiB (16 times the log's limit), and a writer never gives up waiting, so the two
-would wait for each other forever.
+once it has read 4 MiB (or 16 times the log's limit, if that's more), and a writer never gives up
+waiting, so the two would wait for each other forever.
 
 You don't have to flush or merge. A write that would take the log past 256 KiB (`--log-limit BYTES`)
-flushes it, and merges tables as they pile up.
+flushes it, and merges tables as they pile up. With a lower limit, a `load` takes about as much time and
+memory as it does by default.
 
 A write or a `load` checks the log before it adds to it. If the log is damaged, it exits with 3 and
 changes nothing. It reads no table unless it merges, so it may not notice a damaged one. The check
@@ -273,6 +274,7 @@ The proofs stop here:
   wait.
 - That chains do get shorter where their updates can be combined, and that writes leave far fewer than
   200 tables.
+- That a write leaves the log within its limit, and that a lower limit doesn't slow a `load`.
 
 ### Checked as it runs
 The checksum of all that's read, and the order of the keys that are written to a table.

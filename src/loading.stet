@@ -12,7 +12,7 @@ import ./tiers
 import ./writers { Settings, Writer }
 
 // Input is folded in memory in batches of this many times the log's limit.
-const logs_per_batch = 16
+pub const logs_per_batch = 16
 
 // What a feed's load reads before its turn can't be folded, so a raised limit doesn't add to that.
 const max_unfolded_bytes = 4 << 20
@@ -20,6 +20,11 @@ const max_unfolded_bytes = 4 << 20
 pub data BadLine { number: Size, mistake: Mistake }
 
 type Input { reader: io.Reader, line_number: Size = 0, has_ended: Bool = false }
+
+// Each batch costs a sync, and often a table, however little is in it.
+fn batch_size(settings: Settings) -> Int {
+  max(logs_per_batch * settings.log_limit, settings.min_batch_bytes)
+}
 
 pub fn load(folder: Path, settings: Settings, take reader: io.Reader) {
   claim succeeds == (manifests.commit returned _)
@@ -34,7 +39,7 @@ pub fn load(folder: Path, settings: Settings, take reader: io.Reader) {
   claim never uses tables.Table.open except [Writer.merge_from]
   claim never uses logs.read except [Writer.flush_with]
 
-  batch_bytes = logs_per_batch * settings.log_limit
+  batch_bytes = batch_size(settings)
   var input = Input { reader }
 
   // Read before taking the lock, so that a short but slow input doesn't hold up other writers.
@@ -77,7 +82,7 @@ pub fn load_from_feed(
   claim never uses tables.Table.open except [Writer.merge_from]
   claim never uses logs.read except [Writer.flush_with]
 
-  plain_batch_bytes = logs_per_batch * settings.log_limit
+  plain_batch_bytes = batch_size(settings)
   var input = Input { reader }
 
   // This too reads before taking the lock. But until then it can't tell which lines to skip, so it

@@ -93,12 +93,14 @@ claim never uses files except [
   tables.Builder.finish,
 ]
 
+const default_log_limit = 262_144
+
 // Keeps counters, texts, tag sets and lists, and updates them without reading them.
 data Options {
   folder: cli.File,
-  log_limit: u32 = 262_144,  // flush the log when it would grow past this size
-  feed: cli.AnyText?,        // the feed that a write or a load comes from, so that a retry is safe
-  from: LineNumber?,         // the number that its first line has in that feed
+  log_limit: u32 = default_log_limit,  // flush the log when it would grow past this size
+  feed: cli.AnyText?,  // the feed that a write or a load comes from, so that a retry is safe
+  from: LineNumber?,  // the number that its first line has in that feed
   command: Command,
 }
   where (feed is none) == (from is none), "--feed and --from go together",
@@ -332,11 +334,13 @@ fn report_usage(stop: cli.Error) -> u8 {
   Exit.bad_request.code
 }
 
-fn main() -> u8 { run_command_line(merge_width: 64) }
+fn main() -> u8 {
+  run_command_line(merge_width: 64, min_batch_bytes: loading.logs_per_batch * default_log_limit)
+}
 
-fn run_command_line(merge_width: MergeWidth) -> u8 {
+fn run_command_line(merge_width: MergeWidth, min_batch_bytes: Size) -> u8 {
   options = cli.read<Options>("foldstore", prints_help: false) catch e { return report_usage(e) }
-  settings = Settings { log_limit: options.log_limit, merge_width }
+  settings = Settings { log_limit: options.log_limit, merge_width, min_batch_bytes }
   exit = run(options.folder.path(), settings, options.origin(), options.command) catch failure {
     return match failure {
       Mistake(mistake) => report(:bad_request, mistake.message)

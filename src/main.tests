@@ -1,4 +1,4 @@
-// These tests run the real main on a simulated machine.
+// These tests run the whole program on a simulated machine.
 import codec
 import crc
 import random
@@ -10,7 +10,11 @@ import server/scenarios {
 }
 import ./model { Key, Model, Write }
 
-fn with_machine(scene: fn()) { scenarios.run(main, autostart: false, scene) }
+// Unlike `main`, this lets a load's batches shrink with the log's limit. So a few lines can make
+// many batches, and one line can make a load take its turn.
+fn small_batch_main() -> u8 { run_command_line(merge_width: 64, min_batch_bytes: 0) }
+
+fn with_machine(scene: fn()) { scenarios.run(small_batch_main, autostart: false, scene) }
 
 // Runs a scene on a store that these commands have filled.
 fn with_store(commands: [Text], scene: fn()) {
@@ -524,8 +528,16 @@ test "a load with a bad line changes nothing" with scenarios {
   })
 }
 
+// Like `with_store`, but it runs the real `main`.
+fn with_full_batches(commands: [Text], scene: fn()) {
+  scenarios.run(main, autostart: false, () => {
+    run_all(["init"] + commands)
+    scene()
+  })
+}
+
 test "a load doesn't make a table for each line when the log's limit is small" with scenarios {
-  with_store([], () => {
+  with_full_batches([], () => {
     input = as_input(List.filled_by(300, at => "add k{at + 1} 1"))
     load = "db load --log-limit {each(0, 1)}{each("", " --feed q --from 1")}"
     expect run_command(load, input: input).exit_code == 0
@@ -538,7 +550,7 @@ type SmallLimit = Int where 0 <= it < 262_144
 test "a load's work on the disk doesn't grow with its lines" (limit: SmallLimit, seed: u64)
     with scenarios {
   load = "db load --log-limit {limit}{each("", " --feed q --from 1")}"
-  with_store(["add a 1"], () => {
+  with_full_batches(["add a 1"], () => {
     var rng = random.new(seed), plain = Model.new()
     writes = List.filled_by(1 + rng.below(1000), _ => model.random_write(edit rng))
     input = as_input(writes.map(((key, write)) => model.command(key, write)))
@@ -553,6 +565,18 @@ test "a load's work on the disk doesn't grow with its lines" (limit: SmallLimit,
     expect output_of("scan") == plain.scan()
     expect main_host().run_function(() => manifests.load(manifests.open_to_read("db"))).log.size
       <= limit
+  })
+}
+
+test "a short, slow load holds up nobody, even if the log's limit is 0" with scenarios {
+  with_full_batches([], () => {
+    slow = start_command("db load --log-limit 0{each("", " --feed q --from 1")}")
+    slow.type_text("append t b\nappend t c\n")
+    expect slow.wait_for_exit(1s) is none
+    expect start_command("db append t a").wait_for_exit(1s) == 0
+
+    slow.close_input()
+    expect slow.wait_for_exit(1m) == 0 and output_of("chain t") == "table 2: append abc\n"
   })
 }
 
@@ -711,7 +735,7 @@ fn with_narrow_merges(commands: [Text], scene: fn()) {
   })
 }
 
-fn narrow_main() -> u8 { run_command_line(merge_width: 3) }
+fn narrow_main() -> u8 { run_command_line(merge_width: 3, min_batch_bytes: 0) }
 
 // These take one, two or three rounds, with or without older tables beneath them.
 test "a merge in rounds matches a plain model, whatever lies beneath" (seed: u64) with scenarios {

@@ -26,6 +26,7 @@ const draft_reach = 10_000
 pub data Settings {
   log_limit: Size,  // A write that would make the log larger than this goes to a table with it.
   merge_width: MergeWidth,
+  min_batch_bytes: Size,  // A load's batches don't shrink with the log's limit past this.
 }
 
 // A change in progress. Nobody else sees any of it until `manifest` is committed.

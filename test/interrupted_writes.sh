@@ -77,11 +77,13 @@ for step in $(seq 9); do
   writes_of "$step" > input
   values_after "$step" > "after$step"
 
-  # The first load fits in the log. The second flushes and merges many times before it commits.
+  # The first load fits in the log. The second flushes and merges many times before it commits,
+  # since spaces make its input as long as six batches.
   if [ $((step % 3)) != 0 ]; then
     interrupt $((step - 1)) "$step" --log-limit 100000000 load
     interrupt "$step" "$step" flush
   else
+    writes_of "$step" | awk '{ printf "%-1400s\n", $0 }' > input
     interrupt $((step - 1)) "$step" --log-limit 4000 load
   fi
 

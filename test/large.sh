@@ -41,21 +41,6 @@ for count in 2 1000; do
   "$PROGRAM" mixed scan | cmp - expected
 done
 
-# A lower limit on the log makes no more files of it, whether or not it's a feed's.
-last_number() { "$PROGRAM" "$1" files | sed -n 's/^log \([0-9]*\):.*/\1/p'; }
-for feed in '' '--feed q --from 1'; do
-  for limit in 262144 4096 0; do
-    rm -rf small
-    "$PROGRAM" small init
-    timeout 60 "$PROGRAM" small load --log-limit $limit $feed < operations > /dev/null
-    "$PROGRAM" small scan | cmp - expected
-    [ $limit != 262144 ] || usual=$(last_number small)
-
-    # Only the last batch could have stayed in the log.
-    [ "$(last_number small)" -le $((usual + 3)) ] || { echo "$limit made too many files"; exit 1; }
-  done
-done
-
 # The same input without its last line break. None of it counts, though it has filled many tables.
 cksum mixed/* > before
 code=0

@@ -8,6 +8,7 @@ fail() { echo "$*"; exit 1; }
 load_around() {
   {
     echo 'add n 1'
+    printf '%4194304s\n' ''  # This fills the first batch.
     timeout 60 sh -c 'until [ -e db/000002.table ]; do sleep 0.01; done'
     "$@"
     echo 'add n 10'
