@@ -1069,6 +1069,17 @@ test "a write leaves my own file alone, though it's named like a log or a table"
   })
 }
 
+test "a load from my own file can be retried after a gap" with scenarios {
+  with_full_batches([], () => {
+    orders = "add sold 1\nadd sold 2\n"
+    write_file("db/20270107.log", orders)
+    expect load_feed(2, orders) == gap("q", expected: 1, from: 2)
+    expect load_feed(1, orders + "add n 1\n".repeat(3), log_limit: 0) == receipt(0, 5, 5)
+    expect output_of("scan") == "n counter 3\nsold counter 3\n"
+    expect read_file("db/20270107.log") == orders
+  })
+}
+
 // Names that come close to the store's own.
 const near_misses: List<Text> = [
   "9.log", "0000009.log", "+00009.log", "000009.LOG", "000009.log.1", "000009", "manifest.old",
