@@ -43,7 +43,9 @@ Each begins with `foldstore DIR`. Put `--` before a key or a text that starts wi
 
 `foldstore --help` lists them, and `foldstore DIR help COMMAND` describes one. After a command's name,
 `-h` or `--help` prints its help on standard error, changes nothing and exits with 2, so that a script
-can't take it for success. After `--`, or as the name given to `--feed`, they're ordinary text.
+can't take it for success. After `--`, or as the name given to `--feed`, they're ordinary text. Before a
+command's name, as in `foldstore db -h add n 1`, the flag asks for help and the line isn't a write. So it
+prints the general help, writes nothing and exits with 0.
 
 | Command | What it does |
 |-|-|
@@ -86,6 +88,8 @@ The program that feeds a `load` mustn't itself write to that store. A `load` kee
 once it has read 4 MiB (or 16 times the log's limit, if that's more), and a writer never gives up
 waiting, so the two would wait for each other forever.
 
+Readers never wait, and see the store as it was at one moment.
+
 You don't have to flush or merge. A write that would take the log past 256 KiB (`--log-limit BYTES`)
 flushes it, and merges tables as they pile up. With a lower limit, a `load` takes about as much time and
 memory as it does by default.
@@ -98,11 +102,13 @@ if you raise it.
 To back up a store that's in use, keep writers out while you copy it:
 `mkdir -m 700 backup && flock db/. cp -R db/. backup`. That makes a separate copy that only you can read,
 even if `db` is a symbolic link. If `backup` already exists, it fails and leaves that alone. If the copying
-fails, remove the unfinished `backup`. Don't use hard links for a backup. Nothing repairs a damaged store,
+fails, remove the unfinished `backup`. Don't use hard links (`cp -al`) for a backup. The two
+copies would share a log, so a write to one could damage the other. Nothing repairs a damaged store,
 so restore it from one.
 
 A store is kept private by its folder's permissions, as with `chmod 700 db`. Those of its files
-aren't enough, since new tables and logs follow the writer's umask.
+aren't enough, since new tables and logs follow the writer's umask. Only the manifest keeps the
+permissions that it had.
 
 **Keep your own files out of DIR.** The store takes these names for its own, and a command may remove or
 change such a file even if it's then refused:
