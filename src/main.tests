@@ -10,15 +10,32 @@ import server/scenarios {
 }
 import ./model { Key, Model, Write }
 
-// Unlike `main`, this lets a load's batches shrink with the log's limit. So a few lines can make
-// many batches, and one line can make a load take its turn.
+// Most tests run the real `main`. The others lower one setting, so that a small case does what it
+// would otherwise take a large one to do.
+type Program =
+  | real
+  // A load's batches shrink with the log's limit. So a few lines can make many batches, and one
+  // line can make a load take its turn.
+  | small_batches
+  // A round of a merge takes only three tables.
+  | narrow_merges
+
 fn small_batch_main() -> u8 { run_command_line(merge_width: 64, min_batch_bytes: 0) }
 
-fn with_machine(scene: fn()) { scenarios.run(small_batch_main, autostart: false, scene) }
+fn narrow_merge_main() -> u8 { run_command_line(merge_width: 3, min_batch_bytes: 4 << 20) }
+
+// Runs a scene on a machine that has no store yet.
+fn with_machine(program: Program = :real, scene: fn()) {
+  match program {
+    :real => scenarios.run(main, autostart: false, scene)
+    :small_batches => scenarios.run(small_batch_main, autostart: false, scene)
+    :narrow_merges => scenarios.run(narrow_merge_main, autostart: false, scene)
+  }
+}
 
 // Runs a scene on a store that these commands have filled.
-fn with_store(commands: [Text], scene: fn()) {
-  with_machine(() => {
+fn with_store(commands: [Text], program: Program = :real, scene: fn()) {
+  with_machine(program, () => {
     run_all(["init"] + commands)
     scene()
   })
@@ -41,6 +58,17 @@ fn stored_names() -> List<Text> { main_host().run_function(() => io.list_names("
 
 fn refusal(exit_code: Int, message: Str) -> CommandResult {
   CommandResult { exit_code, stderr: "foldstore: {message}\n" }
+}
+
+// With a limit of 0, each batch that has a write makes a table, and the log after it.
+test "a few lines make several batches only where a test asks for small ones" with scenarios {
+  (program, log_number) = each((Program.real, 3), (Program.small_batches, 7))
+  load = "db load --log-limit 0{each("", " --feed q --from 1")}"
+  with_store([], program, () => {
+    expect run_command(load, input: "put a text {"x".repeat(100)}\nadd b 1\nadd c 1\n").exit_code
+      == 0
+    expect output_of("files").ends_with("log {log_number}: 0 bytes\n")
+  })
 }
 
 test "init makes an empty store" with scenarios {
@@ -511,7 +539,7 @@ test "a write changes nothing if the merge that it sets off fails" with scenario
 const bulk_input = "add n 10\n\ntag s \"a b\" c\r\nadd n 100\nuntag s c\npush l 1 x y\n"
 
 test "a load does each line in order, in one batch or in many" with scenarios {
-  with_store(["add n 1"], () => {
+  with_store(["add n 1"], :small_batches, () => {
     limit = each(0, 1, 1000)
     expect run_command("db --log-limit {limit} load", input: bulk_input) == CommandResult {}
     expect output_of("scan") == "l list y\nn counter 111\ns tags \"a b\"\n"
@@ -519,7 +547,7 @@ test "a load does each line in order, in one batch or in many" with scenarios {
 }
 
 test "a load with a bad line changes nothing" with scenarios {
-  with_store(["add n 1"], () => {
+  with_store(["add n 1"], :small_batches, () => {
     limit = each(0, 1, 1000)
     expect run_command("db --log-limit {limit} load", input: "{bulk_input}push l 0 z\n")
       == refusal(2, "line 7: a list's limit has to be at least 1")
@@ -528,16 +556,8 @@ test "a load with a bad line changes nothing" with scenarios {
   })
 }
 
-// Like `with_store`, but it runs the real `main`.
-fn with_full_batches(commands: [Text], scene: fn()) {
-  scenarios.run(main, autostart: false, () => {
-    run_all(["init"] + commands)
-    scene()
-  })
-}
-
 test "a load doesn't make a table for each line when the log's limit is small" with scenarios {
-  with_full_batches([], () => {
+  with_store([], () => {
     input = as_input(List.filled_by(300, at => "add k{at + 1} 1"))
     load = "db load --log-limit {each(0, 1)}{each("", " --feed q --from 1")}"
     expect run_command(load, input: input).exit_code == 0
@@ -550,7 +570,7 @@ type SmallLimit = Int where 0 <= it < 262_144
 test "a load's work on the disk doesn't grow with its lines" (limit: SmallLimit, seed: u64)
     with scenarios {
   load = "db load --log-limit {limit}{each("", " --feed q --from 1")}"
-  with_full_batches(["add a 1"], () => {
+  with_store(["add a 1"], () => {
     var rng = random.new(seed), plain = Model.new()
     writes = List.filled_by(1 + rng.below(1000), _ => model.random_write(edit rng))
     input = as_input(writes.map(((key, write)) => model.command(key, write)))
@@ -569,7 +589,7 @@ test "a load's work on the disk doesn't grow with its lines" (limit: SmallLimit,
 }
 
 test "a short, slow load holds up nobody, even if the log's limit is 0" with scenarios {
-  with_full_batches([], () => {
+  with_store([], () => {
     slow = start_command("db load --log-limit 0{each("", " --feed q --from 1")}")
     slow.type_text("append t b\nappend t c\n")
     expect slow.wait_for_exit(1s) is none
@@ -633,7 +653,7 @@ type Feed = List<FeedLine> where 1 <= it.size <= 4
 
 test "wherever a feed is cut, a load does whole lines or nothing" (feed: Feed) with scenarios {
   load = "db --log-limit {each(0, 1, 1000)} load"
-  with_store([], () => {
+  with_store([], :small_batches, () => {
     var plain = Model.new(), whole_lines = ""
     for at, line in feed {
       command = if line.write is some((key, write)) { model.command(key, write) } else { "  " }
@@ -665,14 +685,14 @@ test "a load doesn't take two halves of surrogate pairs for the same key" with s
 }
 
 test "an interrupted load counts whole or not at all" with scenarios {
-  with_store(["add n 1"], () => {
+  with_store(["add n 1"], :small_batches, () => {
     input = "add n 10\nadd m 1\nadd n 100\n"
     check_all_or_nothing("db --log-limit 0 load", input: input, reads: ["db scan"])
   })
 }
 
 test "a read during a load sees all of it or none" with scenarios {
-  with_store(["add n 1"], () => {
+  with_store(["add n 1"], :small_batches, () => {
     input = "add n 10\nadd m 1\nadd n 100\n"
     check_concurrent("db --log-limit 0 load", "db scan", reads: ["db scan"], first_input: input)
   })
@@ -705,7 +725,7 @@ fn expect_reads_to_match(plain: Model) {
 test "reads match a plain model, however the files are merged" (rounds: Rounds) with scenarios {
   // With two keys the chains get long, and with all of them the files have different keys.
   key_count = each(2, Key.all.size)
-  with_store([], () => {
+  with_store([], :small_batches, () => {
     var plain = Model.new()
     for round in rounds {
       writes = round.writes.map(((key, write)) => (Key.all[Int(key) % key_count], write))
@@ -727,20 +747,10 @@ test "reads match a plain model, however the files are merged" (rounds: Rounds) 
   })
 }
 
-// Like `with_store`, but a round of a merge takes only three tables.
-fn with_narrow_merges(commands: [Text], scene: fn()) {
-  scenarios.run(narrow_main, autostart: false, () => {
-    run_all(["init"] + commands)
-    scene()
-  })
-}
-
-fn narrow_main() -> u8 { run_command_line(merge_width: 3, min_batch_bytes: 0) }
-
 // These take one, two or three rounds, with or without older tables beneath them.
 test "a merge in rounds matches a plain model, whatever lies beneath" (seed: u64) with scenarios {
   (beneath, merged) = (each(0, 2), each(3..=6))
-  with_narrow_merges([], () => {
+  with_store([], :narrow_merges, () => {
     var rng = random.new(seed), plain = Model.new()
     for _ in 0..beneath + merged {
       writes = List.filled_by(6, _ => model.random_write(edit rng))
@@ -784,7 +794,7 @@ const five_tables: List<Text> = [
 ]
 
 test "a merge in rounds keeps the deletes and updates of values beneath it" with scenarios {
-  with_narrow_merges(five_tables + ["merge 4"], () => {
+  with_store(five_tables + ["merge 4"], :narrow_merges, () => {
     expect output_of("chain early") == "table 13: delete\n"
     expect output_of("chain late") == "table 13: delete\n"
     expect output_of("chain n") == "table 2: put counter 10000\ntable 13: add 1111\n"
@@ -822,7 +832,7 @@ test "merged adds and deducts match a plain model, whatever lies beneath" (seed:
 }
 
 test "an interrupted merge in rounds never applies an increment twice" with scenarios {
-  with_narrow_merges(five_tables, () => {
+  with_store(five_tables, :narrow_merges, () => {
     check_all_or_nothing(each("db merge 4", "db merge"), reads: ["db scan"])
   })
 }
@@ -939,7 +949,7 @@ test "a write to a damaged log changes nothing" (attempt: Attempt, damage: Damag
 }
 
 test "a damaged log stops a load at its first write, but not a command with none" with scenarios {
-  with_store(two_tables_and_a_log, () => {
+  with_store(two_tables_and_a_log, :small_batches, () => {
     damage_file("db/000005.log", :flipped(0, 0), torn: "")
     load = "db --log-limit 40 load"
     blank_batches = "\n".repeat(2000)
@@ -953,7 +963,7 @@ test "a damaged log stops a load at its first write, but not a command with none
 }
 
 test "writers notice damage that was done while they waited for their turn" with scenarios {
-  with_store(["add n 1"], () => {
+  with_store(["add n 1"], :small_batches, () => {
     // With this limit, one blank line makes a load take its turn.
     holder = start_command("db --log-limit 0 load")
     holder.type_text("\n")
@@ -1002,7 +1012,7 @@ test "whatever fails, each increment is counted as its exit code says" with scen
 
 // Until a writer has committed, it can't know that the manifest which dropped a file is durable.
 test "a killed writer's drafts go at once, but replaced files wait for a commit" with scenarios {
-  with_store(["add n 1", "flush"], () => {
+  with_store(["add n 1", "flush"], :small_batches, () => {
     write_file("db/000001.log", "replaced")
     write_file("db/000004.table", "draft")
     expect run_command("db --log-limit 0 load", input: "add n 1\nbad\n").exit_code == 2
@@ -1025,7 +1035,7 @@ fn start_long_load() -> HostProcess {
 const long_load_lines = 5000
 
 test "a refused load removes its drafts, however many numbers it has used" with scenarios {
-  with_store([], () => {
+  with_store([], :small_batches, () => {
     load = start_long_load()
     load.type_text("bad\n")
     expect load.wait_for_exit(1h) == 2 and stored_names() == ["manifest"]
@@ -1033,7 +1043,7 @@ test "a refused load removes its drafts, however many numbers it has used" with 
 }
 
 test "a killed load's drafts don't stop a later one, however far ahead they are" with scenarios {
-  with_store([], () => {
+  with_store([], :small_batches, () => {
     start_long_load().signal(:kill)
 
     // The same input needs the same numbers.
@@ -1070,7 +1080,7 @@ test "a write leaves my own file alone, though it's named like a log or a table"
 }
 
 test "a load from my own file can be retried after a gap" with scenarios {
-  with_full_batches([], () => {
+  with_store([], () => {
     orders = "add sold 1\nadd sold 2\n"
     write_file("db/20270107.log", orders)
     expect load_feed(2, orders) == gap("q", expected: 1, from: 2)
@@ -1237,7 +1247,7 @@ test "an interrupted seek is made whole or not at all" with scenarios {
 }
 
 test "seek waits for a writer, but position and feeds don't" with scenarios {
-  with_store(["seek q 5"], () => {
+  with_store(["seek q 5"], :small_batches, () => {
     holder = start_command("db --log-limit 0 load")
     holder.type_text("add n 1\n")
     expect holder.wait_for_exit(1s) is none
@@ -1442,7 +1452,7 @@ test "an empty load moves no position, and is refused after a gap" with scenario
 
 test "a bad or unfinished line refuses a feed's load, even if it would be skipped" with scenarios {
   position = each(10, 11, 12, 20)
-  with_store(["seek q {position}"], () => {
+  with_store(["seek q {position}"], :small_batches, () => {
     limit = each(0, 1, 1000)
     expect load_feed(11, "add n 1\nadd n x\nadd n 1\n", limit)
       == refusal(2, "line 2: expected a whole number that fits in 64 bits")
@@ -1462,7 +1472,7 @@ test "a byte-order mark isn't part of a feed's first line" with scenarios {
 
 test "a line's number can reach the limit, but not pass it" with scenarios {
   last = Int.max_value()
-  with_store(["seek q {last - 2}"], () => {
+  with_store(["seek q {last - 2}"], :small_batches, () => {
     too_far = refusal(2, "line 3: its number in the feed would pass 9223372036854775807")
     expect load_feed(last - 1, "add n 1\nadd n 10\n\n", each(0, 1000)) == too_far
     expect output_of("scan") == ""
@@ -1510,7 +1520,7 @@ test "a load takes lines that a seek gave back while it waited" with scenarios {
 }
 
 test "a feed's load is refused by a damaged log, even if it writes nothing" with scenarios {
-  with_store(["add n 1", "seek q 1"], () => {
+  with_store(["add n 1", "seek q 1"], :small_batches, () => {
     damage_file("db/000001.log", :flipped(0, 0), torn: "")
     input = each("", "add n 1\n", "add n 1\n\n", "add n 1\nadd n 1\n")
     expect load_feed(1, input, each(0, 1000)) == refusal(3, "000001.log is damaged or missing")
@@ -1539,7 +1549,7 @@ fn send_random_lines(edit rng: random.Rng, edit plain: Model, feed: Key) {
 }
 
 test "feeds match a plain model, among seeks, plain writes and merges" (seed: u64) with scenarios {
-  with_store([], () => {
+  with_store([], :small_batches, () => {
     var rng = random.new(seed), plain = Model.new()
     for _ in 0..16 {
       feed = Key.all[rng.below(3)]
@@ -1571,15 +1581,15 @@ fn numbered_lines(first: Int, last: Int) -> Text {
 }
 
 // Runs a scene on a store that has taken the first of those lines.
-fn with_started_feed(scene: fn()) {
-  with_store([], () => {
+fn with_started_feed(program: Program = :real, scene: fn()) {
+  with_store([], program, () => {
     expect load_feed(1, numbered_lines(1, 1)) == receipt(0, 1, 1)
     scene()
   })
 }
 
 test "an interrupted load moves its feed's position only if it counts" with scenarios {
-  with_started_feed(() => {
+  with_started_feed(:small_batches, () => {
     load = "db --log-limit {each(0, 1000)} load --feed q --from 1"
     check_all_or_nothing(load, input: numbered_lines(1, 3), reads: ["db get t", "db feeds"])
   })
@@ -1610,7 +1620,7 @@ test "a feed's load takes turns with its retries, seeks and other commands" with
 test "a retry outlasts a power cut, even if it skips every line" with scenarios {
   command = "db {each("load", "append t 2", "--log-limit 0 load")} --feed q --from 2"
   last_operation = 80
-  with_started_feed(() => {
+  with_started_feed(:small_batches, () => {
     operation = each(1..=last_operation)
     (_, killed) = sim.pause_at_file_operation(
       operation,
@@ -1630,7 +1640,7 @@ test "a retry outlasts a power cut, even if it skips every line" with scenarios 
 }
 
 test "whatever fails, just the lines up to the position have counted, once each" with scenarios {
-  with_started_feed(() => {
+  with_started_feed(:small_batches, () => {
     // Each sender's first line, last line and log limit. They all run at the same time.
     senders = [(1, 3, 1000), (2, 5, 0), (4, 6, 1000), (2, 2, 0)]
     codes = simulate(() => tasks.map(senders, ((first, last, limit)) => {
