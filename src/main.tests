@@ -54,6 +54,25 @@ fn output_of(command: Str) -> Text {
 
 fn as_input(lines: [Text]) -> Text { lines.map(line => "{line}\n").join("") }
 
+// Does these writes on both the store and the model, with one command each.
+fn write_to_both(edit plain: Model, writes: [(Key, Write)], options: Str = "") {
+  run_all(writes.map(((key, write)) => "{options} {model.command(key, write)}"))
+  plain.write_all(writes)
+}
+
+// Does these writes on both the store and the model, with one load.
+fn load_into_both(edit plain: Model, writes: [(Key, Write)], options: Str = "") {
+  expect run_command("db {options} load", input: model.input(writes)) == CommandResult {}
+  plain.write_all(writes)
+}
+
+// What `scan` should print after just these writes.
+fn scan_after(writes: [(Key, Write)]) -> Text {
+  var plain = Model.new()
+  plain.write_all(writes)
+  plain.scan()
+}
+
 fn stored_names() -> List<Text> { main_host().run_function(() => io.list_names("db")) }
 
 fn refusal(exit_code: Int, message: Str) -> CommandResult {
@@ -571,18 +590,17 @@ test "a load's work on the disk doesn't grow with its lines" (limit: SmallLimit,
     with scenarios {
   load = "db load --log-limit {limit}{each("", " --feed q --from 1")}"
   with_store(["add a 1"], () => {
-    var rng = random.new(seed), plain = Model.new()
-    writes = List.filled_by(1 + rng.below(1000), _ => model.random_write(edit rng))
-    input = as_input(writes.map(((key, write)) => model.command(key, write)))
+    var rng = random.new(seed)
+    count = 1 + rng.below(1000)
+    writes = model.random_writes(edit rng, count)
+    input = model.input(writes)
 
     // That's enough for one flush and its commit.
     (result, overran) =
       sim.pause_at_file_operation(80, 1m, () => run_command(load, input: input), _ => true)
     expect result.exit_code == 0 and overran is none
 
-    plain.write(:a, :add(1))
-    for (key, write) in writes { plain.write(key, write) }
-    expect output_of("scan") == plain.scan()
+    expect output_of("scan") == scan_after([(Key.a, Write.add(1))] + writes)
     expect main_host().run_function(() => manifests.load(manifests.open_to_read("db"))).log.size
       <= limit
   })
@@ -648,14 +666,15 @@ test "a load waits for the rest of a line that arrives in pieces" with scenarios
 }
 
 // A line with no write is blank.
-data FeedLine { write: (Key, Write)?, is_crlf: Bool }
-type Feed = List<FeedLine> where 1 <= it.size <= 4
+data InputLine { write: (Key, Write)?, is_crlf: Bool }
+type InputLines = List<InputLine> where 1 <= it.size <= 4
 
-test "wherever a feed is cut, a load does whole lines or nothing" (feed: Feed) with scenarios {
+test "wherever its input is cut, a load does whole lines or nothing" (lines: InputLines)
+    with scenarios {
   load = "db --log-limit {each(0, 1, 1000)} load"
   with_store([], :small_batches, () => {
     var plain = Model.new(), whole_lines = ""
-    for at, line in feed {
+    for at, line in lines {
       command = if line.write is some((key, write)) { model.command(key, write) } else { "  " }
       text = command + if line.is_crlf { "\r\n" } else { "\n" }
       for cut in 1..text.size {
@@ -667,10 +686,7 @@ test "wherever a feed is cut, a load does whole lines or nothing" (feed: Feed) w
 
       whole_lines.add(text)
       expect run_command(load, input: whole_lines) == CommandResult {}
-      for done in feed[..at + 1] {
-        if done.write is some((key, write)) { plain.write(key, write) }
-      }
-
+      plain.write_all(lines[..at + 1].filter_map(done => done.write))
       expect output_of("scan") == plain.scan()
     }
   })
@@ -729,15 +745,13 @@ test "reads match a plain model, however the files are merged" (rounds: Rounds) 
     var plain = Model.new()
     for round in rounds {
       writes = round.writes.map(((key, write)) => (Key.all[Int(key) % key_count], write))
-      commands = writes.map(((key, write)) => model.command(key, write))
       option = "--log-limit {round.log_limit}"
       if round.as_load {
-        expect run_command("db {option} load", input: as_input(commands)) == CommandResult {}
+        load_into_both(edit plain, writes, option)
       } else {
-        run_all(commands.map(command => "{option} {command}"))
+        write_to_both(edit plain, writes, option)
       }
 
-      for (key, write) in writes { plain.write(key, write) }
       if round.then is not :nothing {
         run_all(round.then.commands.split(',').map(word => copy word))
       }
@@ -753,10 +767,7 @@ test "a merge in rounds matches a plain model, whatever lies beneath" (seed: u64
   with_store([], :narrow_merges, () => {
     var rng = random.new(seed), plain = Model.new()
     for _ in 0..beneath + merged {
-      writes = List.filled_by(6, _ => model.random_write(edit rng))
-      for (key, write) in writes { plain.write(key, write) }
-      input = as_input(writes.map(((key, write)) => model.command(key, write)))
-      expect run_command("db load", input: input) == CommandResult {}
+      load_into_both(edit plain, model.random_writes(edit rng, 6))
       run_all(["flush"])
     }
 
@@ -817,14 +828,12 @@ test "merged adds and deducts match a plain model, whatever lies beneath" (seed:
   beneath: Write = each(:delete, :put_counter(-9), :put_counter(0), :put_counter(9), :put_text(:y))
   with_store([], () => {
     var rng = random.new(seed), plain = Model.new()
-    run_all([model.command(:a, beneath), "flush"])
-    plain.write(:a, beneath)
+    write_to_both(edit plain, [(:a, beneath)])
+    run_all(["flush"])
 
     for upkeep in ["flush", "flush", "merge 2", "flush", "merge 2", "merge"] {
-      writes = List.filled_by([3, 8, 200][rng.below(3)], _ => random_stock_write(edit rng))
-      for write in writes { plain.write(:a, write) }
-      input = as_input(writes.map(write => model.command(:a, write)))
-      expect run_command("db load", input: input) == CommandResult {}
+      writes = List.filled_by([3, 8, 200][rng.below(3)], _ => (Key.a, random_stock_write(edit rng)))
+      load_into_both(edit plain, writes)
       run_all([upkeep])
       expect output_of("get a") == plain.get(:a) and output_of("scan") == plain.scan()
     }
@@ -982,11 +991,7 @@ test "bytes past the log's end aren't damage" (attempt: Attempt, torn: List<u8>)
     log = read_file_bytes("db/000001.log") else panic("it was written")
     write_file("db/000001.log", concat([log, torn]))
     expect attempt.run() == CommandResult {}
-
-    var plain = Model.new()
-    plain.write(:a, :add(1))
-    plain.write(attempt.key, attempt.write)
-    expect output_of("scan") == plain.scan()
+    expect output_of("scan") == scan_after([(:a, :add(1)), (attempt.key, attempt.write)])
   })
 }
 
@@ -1337,10 +1342,7 @@ test "a feed's write of any kind counts once, however often it's sent" (key: Key
     expect run_command("{command} --from 4") == receipt(0, 1, 4)
     expect run_command("{command} --from 4") == receipt(1, 0, 4)
     expect run_command("{command} --from 1") == receipt(1, 0, 4)
-
-    var plain = Model.new()
-    plain.write(key, write)
-    expect output_of("scan") == plain.scan() and output_of("feeds") == "q 4\n"
+    expect output_of("scan") == scan_after([(key, write)]) and output_of("feeds") == "q 4\n"
   })
 }
 
@@ -1559,11 +1561,7 @@ test "feeds match a plain model, among seeks, plain writes and merges" (seed: u6
           run_all(["seek {feed.typed} {position}"])
           plain.seek(feed, position)
         }
-        1 => {
-          (key, write) = model.random_write(edit rng)
-          run_all([model.command(key, write)])
-          plain.write(key, write)
-        }
+        1 => write_to_both(edit plain, [model.random_write(edit rng)])
         2 => run_all([["flush", "merge", "merge 2", "init"][rng.below(4)]])
         else => send_random_lines(edit rng, edit plain, feed)
       }

@@ -52,6 +52,15 @@ pub fn command(key: Key, write: Write) -> Text {
   }
 }
 
+// The input of a load that does these writes.
+pub fn input(writes: [(Key, Write)]) -> Text {
+  writes.map(((key, write)) => "{command(key, write)}\n").join("")
+}
+
+pub fn random_writes(edit rng: Rng, count: Size) -> List<(Key, Write)> {
+  List.filled_by(count, _ => random_write(edit rng))
+}
+
 // Few writes hide what came before them, and most
 // updates of a key are of one kind, so that a value depends on many of them.
 pub fn random_write(edit rng: Rng) -> (Key, Write) {
@@ -132,6 +141,10 @@ pub fn Model.write(edit self, key: Key, write: Write) {
     (:delete, _) => :nothing
     (_, other_kind) => other_kind
   }
+}
+
+pub fn Model.write_all(edit self, writes: [(Key, Write)]) {
+  for (key, write) in writes { @write(key, write) }
 }
 
 // What `get` prints.
