@@ -1,18 +1,19 @@
-// These tests run the whole program on a simulated machine.
+// What the tests in src/tests/ share. They run the whole program on a simulated machine, and each
+// file there has one subject.
 import codec
 import crc
 import random
 import sim
 import tasks
 import server/scenarios {
-  power_loss, CommandResult, HostProcess, check_all_or_nothing, check_concurrent, main_host,
+  CommandResult, HostProcess, check_all_or_nothing, check_concurrent, main_host, power_loss,
   read_file, read_file_bytes, remove_file, run_command, start_command, write_file,
 }
 import ./model { Key, Model, Write }
 
 // Most tests run the real `main`. The others lower one setting, so that a small case does what it
 // would otherwise take a large one to do.
-type Program =
+pub type Program =
   | real
   // A load's batches shrink with the log's limit. So a few lines can make many batches, and one
   // line can make a load take its turn.
@@ -25,7 +26,7 @@ fn small_batch_main() -> u8 { run_command_line(merge_width: 64, min_batch_bytes:
 fn narrow_merge_main() -> u8 { run_command_line(merge_width: 3, min_batch_bytes: 4 << 20) }
 
 // Runs a scene on a machine that has no store yet.
-fn with_machine(program: Program = :real, scene: fn()) {
+pub fn with_machine(program: Program = :real, scene: fn()) {
   match program {
     :real => scenarios.run(main, autostart: false, scene)
     :small_batches => scenarios.run(small_batch_main, autostart: false, scene)
@@ -34,50 +35,107 @@ fn with_machine(program: Program = :real, scene: fn()) {
 }
 
 // Runs a scene on a store that these commands have filled.
-fn with_store(commands: [Text], program: Program = :real, scene: fn()) {
+pub fn with_store(commands: [Text], program: Program = :real, scene: fn()) {
   with_machine(program, () => {
     run_all(["init"] + commands)
     scene()
   })
 }
 
-fn run_all(commands: [Text]) {
+pub fn run_all(commands: [Text]) {
   for command in commands { expect output_of(command) == "" }
 }
 
 // Runs a command on the store in db, expects it to succeed, and returns what it printed.
-fn output_of(command: Str) -> Text {
+pub fn output_of(command: Str) -> Text {
   result = run_command("db {command}")
   expect result.exit_code == 0 and result.stderr == ""
   result.stdout
 }
 
-fn as_input(lines: [Text]) -> Text { lines.map(line => "{line}\n").join("") }
+pub fn as_input(lines: [Text]) -> Text { lines.map(line => "{line}\n").join("") }
+
+pub fn load_feed(from: Int, input: Str, log_limit: Int = 1000) -> CommandResult {
+  run_command("db --log-limit {log_limit} load --feed q --from {from}", input: input)
+}
+
+pub fn refusal(exit_code: Int, message: Str) -> CommandResult {
+  CommandResult { exit_code, stderr: "foldstore: {message}\n" }
+}
+
+pub fn cut_short(line_number: Int) -> CommandResult {
+  refusal(2, "line {line_number}: expected a line break, so the input may have been cut short")
+}
+
+pub fn receipt(skipped: Int, taken: Int, position: Int) -> CommandResult {
+  CommandResult { stdout: "skipped {skipped}, took {taken}, position {position}\n" }
+}
+
+pub fn gap(feed: Str, expected: Int, from: Int) -> CommandResult {
+  refusal(5, "there's a gap in feed {feed}: expected line {expected}, but got line {from}")
+}
+
+pub fn stored_names() -> List<Text> { main_host().run_function(() => io.list_names("db")) }
+
+pub fn files_in(folder: Path) -> List<(Text, List<u8>)> {
+  main_host().run_function(() => {
+    io.list_names(folder).map(name => (copy name, io.read("{folder}/{name}")))
+  })
+}
+
+pub type Damage = flipped(at: Size, bit: u8) | cut(at: Size) | removed
+
+// Damages what a file holds. If `torn` bytes can follow that without hiding a cut, they do.
+pub fn damage_file(path: Str, damage: Damage, torn: [u8]) {
+  var contents = read_file_bytes(path) else panic("the store has this file")
+  match damage {
+    :flipped(at, bit) => {
+      contents[at % contents.size] ^= u8(1) << (bit % 8)
+      write_file(path, concat([contents, torn]))
+    }
+    :cut(at) => write_file(path, contents[..at % contents.size])
+    :removed => remove_file(path)
+  }
+}
 
 // Does these writes on both the store and the model, with one command each.
-fn write_to_both(edit plain: Model, writes: [(Key, Write)], options: Str = "") {
+pub fn write_to_both(edit plain: Model, writes: [(Key, Write)], options: Str = "") {
   run_all(writes.map(((key, write)) => "{options} {model.command(key, write)}"))
   plain.write_all(writes)
 }
 
 // Does these writes on both the store and the model, with one load.
-fn load_into_both(edit plain: Model, writes: [(Key, Write)], options: Str = "") {
+pub fn load_into_both(edit plain: Model, writes: [(Key, Write)], options: Str = "") {
   expect run_command("db {options} load", input: model.input(writes)) == CommandResult {}
   plain.write_all(writes)
 }
 
 // What `scan` should print after just these writes.
-fn scan_after(writes: [(Key, Write)]) -> Text {
+pub fn scan_after(writes: [(Key, Write)]) -> Text {
   var plain = Model.new()
   plain.write_all(writes)
   plain.scan()
 }
 
-fn stored_names() -> List<Text> { main_host().run_function(() => io.list_names("db")) }
-
-fn refusal(exit_code: Int, message: Str) -> CommandResult {
-  CommandResult { exit_code, stderr: "foldstore: {message}\n" }
+pub fn expect_reads_to_match(plain: Model) {
+  expect output_of("scan") == plain.scan()
+  expect output_of("scan a") == plain.scan("a")
+  for key in Key.all {
+    value = plain.get(key)
+    expect run_command("db get {key.typed}")
+      == CommandResult { exit_code: if value == "" { 1 } else { 0 }, stdout: value }
+  }
 }
+
+// Three tables, of which only the oldest has full values.
+pub const three_tables: List<Text> = [
+  "put n counter 100", "put s tags a b", "put l list 1 2 3", "put d text x", "flush",
+  "add n 5", "tag s c", "push l 2 4", "delete d", "flush",
+  "add n -1", "untag s a c", "push l 9 5", "flush",
+]
+
+pub const two_tables_and_a_log: List<Text> = ["add n 1", "flush", "add n 10", "flush", "add n 100"]
+pub const merging_write = "--log-limit 0 add n 1000"
 
 // With a limit of 0, each batch that has a write makes a table, and the log after it.
 test "a few lines make several batches only where a test asks for small ones" with scenarios {
@@ -188,126 +246,6 @@ test "deduct refuses what isn't an amount, and changes nothing" with scenarios {
     expect run_command("db load", input: "deduct n {amount}\n")
       == refusal(2, "line 1: {bad_deduction}")
     expect files_in("db") == files
-  })
-}
-
-test "the help lists deduct" with scenarios {
-  with_machine(() => {
-    expect run_command("--help").stdout.contains("deduct KEY AMOUNT")
-  })
-}
-
-test "-h isn't taken for a write that was made, or for a value" with scenarios {
-  with_store([], () => {
-    result = run_command(each("db append note -h", "db get -h", "db get --help"))
-    expect result.exit_code == 2 and result.stdout == "" and result.stderr.starts_with("usage")
-
-    run_all(["append note -- -h"])
-    expect output_of("scan") == "note text -h\n"
-  })
-}
-
-// Pieces of words that could be taken for options.
-table Piece | text: Str {
-  dash      | "-"
-  dashes    | "--"
-  h         | "h"
-  help      | "help"
-  version   | "version"
-  equals    | "="
-  digit     | "1"
-}
-
-type Pieces = List<Piece> where it.size <= 3
-
-test "a write that exits with 0 has been made, whatever its text looks like" (pieces: Pieces)
-    with scenarios {
-  word = each("-", "--") + pieces.map(piece => copy piece.text).join("")
-  (command, line) = each(
-    ("append k {word}", "k text {word}\n"),
-    ("put k text {word}", "k text {word}\n"),
-    ("add {word} 1", "{word} counter 1\n"),
-  )
-
-  with_store([], () => {
-    result = run_command("db {command}")
-    expect result.stdout == ""
-    expect [(0, line), (2, "")].has((result.exit_code, output_of("scan")))
-  })
-}
-
-const every_command: List<Text> = [
-  "init", "add n 1", "deduct n 1", "append help append", "tag s help tag", "untag s a",
-  "push l 2 a", "put n counter 5", "delete n", "load", "get n", "scan", "chain n", "flush", "merge",
-  "files", "position q", "feeds", "seek q 1",
-]
-
-test "a help flag anywhere after a command's name refuses it, with its help" with scenarios {
-  parts = each(every_command).split(' ').map(part => copy part)
-  flag = each("-h", "--help")
-  with_store(["add n 1"], () => {
-    files = files_in("db")
-    refused = CommandResult { exit_code: 2, stderr: output_of("help {parts[0]}") }
-    expect refused.stderr.starts_with("usage: foldstore DIR {parts[0]} ")
-
-    for at in 1..=parts.size {
-      line = (parts[..at] + [flag] + parts[at..]).join(" ")
-      expect run_command("db {line}", input: "add n 1\n") == refused
-    }
-
-    expect files_in("db") == files
-  })
-}
-
-test "a help flag refuses a write, whatever else is on the line" with scenarios {
-  line = each(
-    "help add n 1 -h",
-    "--log-limit 0 db add n 1 -h",
-    "db --log-limit=0 add n 1 -h",
-    "db --feed help --from 1 add n 1 -h",
-    "db --feed -- --from 1 add n 1 -h",
-    "db add n 1 --from 1 --feed --feed -h",
-    "db add n 1 --feed q --from -h",
-    "db add n 1 --log-limit --help",
-    "db add n 1 -x -h",
-    "db add n 1 2 -h",
-    "db add -h -- n 1",
-    "db add n 1 -hh",
-  )
-
-  with_store([], () => {
-    expect run_command(line) == CommandResult { exit_code: 2, stderr: output_of("help add") }
-    expect output_of("scan") == ""
-  })
-}
-
-test "a help flag is ordinary text after --, or as a feed's name" with scenarios {
-  flag = each("-h", "--help")
-  with_store([], () => {
-    expect run_command("db tag --feed {flag} --from 1 -- {flag} {flag}") == receipt(0, 1, 1)
-    expect output_of("get -- {flag}") == "tags {flag}\n" and output_of("feeds") == "{flag} 1\n"
-
-    // So another mistake is reported as itself.
-    mistaken = run_command(each("db add -- {flag}", "db add n --feed {flag} --from 1"))
-    expect mistaken == refusal(2, "too few arguments for KEY AMOUNT: expected 2 (see --help)")
-  })
-}
-
-test "help that's asked for in place of a command is printed, with exit code 0" with scenarios {
-  (line, usage) = each(
-    ("--help", "[options] DIR COMMAND"),
-    ("db --help", "[options] DIR COMMAND"),
-    ("db -h append", "[options] DIR COMMAND"),
-    ("db help", "[options] DIR COMMAND"),
-    ("db help append", "DIR append [options] KEY TEXT"),
-    ("db help append -h", "DIR append [options] KEY TEXT"),
-    ("--log-limit 0 db --feed -h --from=1 help append", "DIR append [options] KEY TEXT"),
-  )
-
-  with_machine(() => {
-    result = run_command(line)
-    expect result.exit_code == 0 and result.stderr == ""
-    expect result.stdout.starts_with("usage: foldstore {usage}\n")
   })
 }
 
@@ -425,13 +363,6 @@ test "every command quotes such a word, wherever it stands" with scenarios {
   })
 }
 
-// Three tables, of which only the oldest has full values.
-const three_tables: List<Text> = [
-  "put n counter 100", "put s tags a b", "put l list 1 2 3", "put d text x", "flush",
-  "add n 5", "tag s c", "push l 2 4", "delete d", "flush",
-  "add n -1", "untag s a c", "push l 9 5", "flush",
-]
-
 const three_table_values = "l list 3 4 5\nn counter 104\ns tags b\n"
 
 test "a merge shortens chains without opening the table that has their values" with scenarios {
@@ -528,9 +459,6 @@ test "a flush merges only when it would leave more than 200 tables" with scenari
   })
 }
 
-const two_tables_and_a_log: List<Text> = ["add n 1", "flush", "add n 10", "flush", "add n 100"]
-const merging_write = "--log-limit 0 add n 1000"
-
 test "a third table of the same size sets off a merge" with scenarios {
   with_store(two_tables_and_a_log + [merging_write], () => {
     expect output_of("chain n") == "table 8: put counter 1111\n"
@@ -616,10 +544,6 @@ test "a short, slow load holds up nobody, even if the log's limit is 0" with sce
     slow.close_input()
     expect slow.wait_for_exit(1m) == 0 and output_of("chain t") == "table 2: append abc\n"
   })
-}
-
-fn cut_short(line_number: Int) -> CommandResult {
-  refusal(2, "line {line_number}: expected a line break, so the input may have been cut short")
 }
 
 test "a load refuses a last line that has no line break" with scenarios {
@@ -726,16 +650,6 @@ table Upkeep  | commands: Str {
   merge_two   | "flush,merge 2"
   merge_three | "merge 3"
   merge_all   | "merge"
-}
-
-fn expect_reads_to_match(plain: Model) {
-  expect output_of("scan") == plain.scan()
-  expect output_of("scan a") == plain.scan("a")
-  for key in Key.all {
-    value = plain.get(key)
-    expect run_command("db get {key.typed}")
-      == CommandResult { exit_code: if value == "" { 1 } else { 0 }, stdout: value }
-  }
 }
 
 test "reads match a plain model, however the files are merged" (rounds: Rounds) with scenarios {
@@ -919,21 +833,6 @@ test "a write isn't acknowledged if the log has been written over" with scenario
     expect run_command("db add m 5") == damaged
     expect run_command("db load", input: "add m 5\n") == damaged
   })
-}
-
-type Damage = flipped(at: Size, bit: u8) | cut(at: Size) | removed
-
-// Damages what a file holds. If `torn` bytes can follow that without hiding a cut, they do.
-fn damage_file(path: Str, damage: Damage, torn: [u8]) {
-  var contents = read_file_bytes(path) else panic("the store has this file")
-  match damage {
-    :flipped(at, bit) => {
-      contents[at % contents.size] ^= u8(1) << (bit % 8)
-      write_file(path, concat([contents, torn]))
-    }
-    :cut(at) => write_file(path, contents[..at % contents.size])
-    :removed => remove_file(path)
-  }
 }
 
 data Attempt { key: Key, write: Write, as_load: Bool, overflows_log: Bool }
@@ -1121,12 +1020,6 @@ test "no command touches a file unless its name is the store's" (further: u32) w
 
     expect run_command("db {command}", input: "add n 1\nbad\n").exit_code == exit_code
     for name in mine { expect read_file("db/{name}") == "my {name}" }
-  })
-}
-
-fn files_in(folder: Path) -> List<(Text, List<u8>)> {
-  main_host().run_function(() => {
-    io.list_names(folder).map(name => (copy name, io.read("{folder}/{name}")))
   })
 }
 
@@ -1323,14 +1216,6 @@ test "a store from before there was deduct opens as it was" with scenarios {
   })
 }
 
-fn receipt(skipped: Int, taken: Int, position: Int) -> CommandResult {
-  CommandResult { stdout: "skipped {skipped}, took {taken}, position {position}\n" }
-}
-
-fn gap(feed: Str, expected: Int, from: Int) -> CommandResult {
-  refusal(5, "there's a gap in feed {feed}: expected line {expected}, but got line {from}")
-}
-
 test "a feed's write of any kind counts once, however often it's sent" (key: Key, write: Write)
     with scenarios {
   with_store(["seek q 3"], () => {
@@ -1418,10 +1303,6 @@ test "an interrupted write moves its feed's position only if it counts" with sce
     write = each("add n 1000", merging_write)
     check_all_or_nothing("db {write} --feed q --from 1", reads: ["db get n", "db feeds"])
   })
-}
-
-fn load_feed(from: Int, input: Str, log_limit: Int = 1000) -> CommandResult {
-  run_command("db --log-limit {log_limit} load --feed q --from {from}", input: input)
 }
 
 test "a retried load takes only the lines that are new" with scenarios {
