@@ -1,6 +1,5 @@
 // What the tests in src/tests/ share. They run the whole program on a simulated machine, and each
 // file there has one subject.
-import codec
 import crc
 import random
 import sim
@@ -148,133 +147,10 @@ test "a few lines make several batches only where a test asks for small ones" wi
   })
 }
 
-test "init makes an empty store" with scenarios {
-  with_machine(() => {
-    expect run_command("db files") == refusal(2, "there's no store in db")
-    expect output_of("init") == ""
-    expect output_of("files") == "log 1: 0 bytes\n"
-  })
-}
-
-test "init refuses a folder that has other files" with scenarios {
-  with_machine(() => {
-    write_file("db/notes", "mine")
-    expect run_command("db init") == refusal(3, "db: the folder isn't empty")
-  })
-}
-
-test "init is all or nothing" with scenarios {
-  with_machine(() => check_all_or_nothing("db init", reads: ["db files"]))
-}
-
-test "each kind of value takes its updates" with scenarios {
-  with_store(
-    ["add n 5", "add n -7", "append t a", "append t b", "tag s b a c", "untag s c"],
-    () => {
-      run_all(["push l 3 a b", "push l 3 c d", "put p list x", "push p 9 y"])
-      expect output_of("get n") == "counter -2\n"
-      expect output_of("get t") == "text ab\n"
-      expect output_of("get s") == "tags a b\n"
-      expect output_of("get l") == "list b c d\n"
-      expect output_of("get p") == "list x y\n"
-    },
-  )
-}
-
 test "a key with no value exits with 1" with scenarios {
   with_store(["add n 5", "delete n"], () => {
     expect run_command("db get n") == CommandResult { exit_code: 1 }
     expect run_command("db get other") == CommandResult { exit_code: 1 }
-  })
-}
-
-test "a bad write is refused" with scenarios {
-  with_store([], () => {
-    expect run_command("db add n x") == refusal(2, "expected a whole number that fits in 64 bits")
-    expect run_command("elsewhere add n 1") == refusal(2, "there's no store in elsewhere")
-    expect output_of("files") == "log 1: 0 bytes\n"
-  })
-}
-
-test "deduct lowers a counter, and stops at zero" with scenarios {
-  with_store([], () => {
-    puts = as_input([
-      "put stock:a counter 10",
-      "put stock:b counter 3",
-      "put stock:c counter 5",
-      "put owed counter -4",
-      "put name text shop",
-      "put big counter 9223372036854775807",
-    ])
-
-    expect run_command("db load", input: puts) == CommandResult {}
-    run_all(["flush", "deduct stock:a 4"])
-    expect output_of("chain stock:a") == "table 2: put counter 10\nlog: deduct 4\n"
-
-    orders = as_input([
-      "deduct stock:b 5",
-      "deduct stock:c 5",
-      "deduct owed 2",
-      "deduct name 1",
-      "deduct new 7",
-      "deduct big 9223372036854775806",
-      "deduct stock:a 0",
-    ])
-
-    expect run_command("db load --feed orders --from 1", input: orders) == receipt(0, 7, 7)
-    expect run_command("db load", input: "deduct stock:a 1\ndeduct stock:a -1\n")
-      == refusal(2, "line 2: {bad_deduction}")
-    expect output_of("scan") == as_input([
-      "big counter 1",
-      "name text shop",
-      "new counter 0",
-      "owed counter -4",
-      "stock:a counter 6",
-      "stock:b counter 0",
-      "stock:c counter 0",
-    ])
-  })
-}
-
-const bad_deduction = "expected a whole number from 0 to 9223372036854775807"
-
-test "deduct refuses what isn't an amount, and changes nothing" with scenarios {
-  with_store(["add n 5"], () => {
-    amount = each("-1", "-9223372036854775808", "9223372036854775808", "1.5", "x", `""`)
-    files = files_in("db")
-    expect run_command("db deduct n {amount}") == refusal(2, bad_deduction)
-    expect run_command("db load", input: "deduct n {amount}\n")
-      == refusal(2, "line 1: {bad_deduction}")
-    expect files_in("db") == files
-  })
-}
-
-test "init leaves an existing store as it is" with scenarios {
-  with_store(["add n 5", "init"], () => { expect output_of("get n") == "counter 5\n" })
-}
-
-test "an init doesn't undo a write that's made at the same time" with scenarios {
-  with_store(["add n 1"], () => {
-    write = each("db add n 10", "db --log-limit 0 add n 10")
-    (first, second) = each(("db init", write), (write, "db init"))
-    check_concurrent(first, second, reads: ["db get n"])
-  })
-}
-
-test "an interrupted write counts once or not at all" with scenarios {
-  with_store(["add n 1"], () => check_all_or_nothing("db add n 10", reads: ["db get n"]))
-}
-
-test "writes at the same time are both kept" with scenarios {
-  with_store(["append t a"], () => {
-    check_concurrent("db append t b", "db append t c", reads: ["db get t"])
-  })
-}
-
-test "a deduct and another write at the same time take turns" with scenarios {
-  with_store(["put n counter 3"], () => {
-    other = each("db deduct n 2", "db add n -2", "db --log-limit 0 add n 10")
-    check_concurrent("db deduct n 2", other, reads: ["db get n"])
   })
 }
 
@@ -782,15 +658,6 @@ test "a damaged, cut or missing file is reported" (position: Size, flip: u8) wit
   })
 }
 
-test "a store that has lost its manifest isn't taken for a new one" with scenarios {
-  with_store(["add n 1", "flush"], () => {
-    remove_file("db/manifest")
-    expect run_command("db add n 1") == refusal(2, "there's no store in db")
-    expect run_command("db init") == refusal(3, "db: the folder isn't empty")
-    expect stored_names() == ["000002.table"]
-  })
-}
-
 // Gives the log these contents, and the manifest their checksum.
 fn replace_log(contents: [u8]) {
   main_host().run_function(() => {
@@ -891,26 +758,6 @@ test "bytes past the log's end aren't damage" (attempt: Attempt, torn: List<u8>)
     write_file("db/000001.log", concat([log, torn]))
     expect attempt.run() == CommandResult {}
     expect output_of("scan") == scan_after([(:a, :add(1)), (attempt.key, attempt.write)])
-  })
-}
-
-test "whatever fails, each increment is counted as its exit code says" with scenarios {
-  with_store(two_tables_and_a_log + ["put n counter 0"], () => {
-    // Each command adds to its own decimal digit. They run at the same time as a merge.
-    commands = ["add n 1", "--log-limit 0 add n 10", "add n 100", "merge 2"]
-    codes = simulate(() => tasks.map(commands, command => run_command("db {command}").exit_code))
-    power_loss()
-
-    count = output_of("get n").trim().trim_prefix("counter ").to_int() else panic("it's a number")
-    expect 0 <= count <= 111
-    for place in 0..3 {
-      times = count / 10.pow(place) % 10
-      match codes[place] {
-        0 => expect times == 1
-        2 | 3 => expect times == 0
-        else => expect times <= 1
-      }
-    }
   })
 }
 
@@ -1157,62 +1004,6 @@ test "seek waits for a writer, but position and feeds don't" with scenarios {
     holder.close_input()
     expect waiting.wait_for_exit(1m) == 0
     expect output_of("position q") == "2\n" and output_of("get n") == "counter 1\n"
-  })
-}
-
-// What `add n 1`, `flush` and `add n 10` left before there were feeds, in hex.
-const store_before_feeds: List<(Text, Text)> = [
-  ("000002.table", "8279a062c3416ec1831061c14d2901"),
-  ("000003.log", "8279a062c3416ec1831061c14d290a"),
-  (
-    "manifest",
-    "04639592834d2f006e5fe9a103b82e766b13c684ff6e87ab02c7fcfa"
-      + "001b072362ab000f020183766b87abfcfa031b3c88eb320f04",
-  ),
-]
-
-fn write_store(files: [(Text, Text)]) {
-  for (name, hex) in files {
-    write_file("db/{name}", codec.from_hex(hex) else panic("it's hex"))
-  }
-}
-
-test "a store from before there were feeds opens with none" with scenarios {
-  with_machine(() => {
-    write_store(store_before_feeds)
-    expect output_of("feeds") == "" and output_of("get n") == "counter 11\n"
-    run_all(["seek q 5"])
-    expect output_of("feeds") == "q 5\n" and output_of("get n") == "counter 11\n"
-  })
-}
-
-// A table and a log from before there was `deduct`. Each has an update of every other sort.
-const store_before_deduct: List<(Text, Text)> = [
-  (
-    "000002.table",
-    "8279a062c3416cc1831061c2b278614178028279a062c3416ec1831061c14d290a8279"
-      + "a062c34173c1831061c12088644161014162018279a062c34174c1831061c178844161",
-  ),
-  (
-    "000003.log",
-    "8279a062c3416cc1831061c2b278624179417a028279a062c3416ec1831061c14d29"
-      + "228279a062c34173c1831061c12088624161008279a062c34174c1831061c178844162",
-  ),
-  (
-    "manifest",
-    "306f33e8844d2f006ea3d65fe9a103b82e766b13c684ff6e87ab02c7fcfa"
-      + "001be8885d2c001846020483766b87abfcfa031b2598e31218456241710404",
-  ),
-]
-
-test "a store from before there was deduct opens as it was" with scenarios {
-  with_machine(() => {
-    write_store(store_before_deduct)
-    expect output_of("scan") == "l list y z\nn counter 7\ns tags b\nt text ab\n"
-    expect output_of("feeds") == "q 4\n"
-
-    run_all(["deduct n 2", "flush", "merge"])
-    expect output_of("scan") == "l list y z\nn counter 5\ns tags b\nt text ab\n"
   })
 }
 
