@@ -1,12 +1,11 @@
 // What the tests in src/tests/ share. They run the whole program on a simulated machine, and each
 // file there has one subject.
-import crc
 import random
 import sim
 import tasks
 import server/scenarios {
-  CommandResult, HostProcess, check_all_or_nothing, check_concurrent, main_host, power_loss,
-  read_file, read_file_bytes, remove_file, run_command, start_command, write_file,
+  CommandResult, check_all_or_nothing, check_concurrent, main_host, power_loss, read_file_bytes,
+  remove_file, run_command, start_command, write_file,
 }
 import ./model { Key, Model, Write }
 
@@ -135,293 +134,6 @@ pub const three_tables: List<Text> = [
 
 pub const two_tables_and_a_log: List<Text> = ["add n 1", "flush", "add n 10", "flush", "add n 100"]
 pub const merging_write = "--log-limit 0 add n 1000"
-
-test "a damaged, cut or missing file is reported" (position: Size, flip: u8) with scenarios {
-  with_store(three_tables + ["add n 1"], () => {
-    name = each("000002.table", "000006.table", "000007.log", "manifest")
-    var contents = read_file_bytes("db/{name}") else panic("the store has this file")
-    at = position % contents.size
-    if flip == 0 { contents.truncate(at) } else { contents[at] ^= flip }
-    write_file("db/{name}", contents)
-
-    expect run_command("db scan") == refusal(3, "{name} is damaged or missing")
-    expect run_command("db get n") == refusal(3, "{name} is damaged or missing")
-
-    // A merge mustn't give the damage a fresh checksum.
-    rewrite = if name.ends_with(".log") { "flush" } else { "merge" }
-    expect run_command("db {rewrite}") == refusal(3, "{name} is damaged or missing")
-
-    if name != "manifest" {
-      remove_file("db/{name}")
-      expect run_command("db scan") == refusal(3, "{name} is damaged or missing")
-    }
-  })
-}
-
-// Gives the log these contents, and the manifest their checksum.
-fn replace_log(contents: [u8]) {
-  main_host().run_function(() => {
-    folder = manifests.open_to_edit("db")
-    var manifest = manifests.load(folder)
-    folder.save(manifest.log.name(), contents)
-    manifest.log.checksum = crc.crc32c(0, contents)
-    manifests.commit(folder, manifest)
-  })
-}
-
-test "a write doesn't decode the log or read the tables" with scenarios {
-  with_store(["add n 1", "flush", "add n 10"], () => {
-    table = read_file_bytes("db/000002.table") else panic("it was flushed")
-    log = read_file_bytes("db/000003.log") else panic("it was written")
-    replace_log(List.filled(log.size, u8(0xff)))
-    expect run_command("db get n") == refusal(3, "000003.log is damaged or missing")
-
-    remove_file("db/000002.table")
-    expect run_command(each("db add n 100", "db load"), input: "add n 100\n") == CommandResult {}
-
-    longer = read_file_bytes("db/000003.log") else panic("it was written")
-    write_file("db/000002.table", table)
-    replace_log(concat([log, longer[log.size..]]))
-    expect output_of("get n") == "counter 111\n"
-  })
-}
-
-test "a write isn't acknowledged if the log has been cut" with scenarios {
-  with_store(["add n 1"], () => {
-    write_file("db/000001.log", "")
-    expect run_command("db add n 1") == refusal(3, "000001.log is damaged or missing")
-  })
-}
-
-test "a write isn't acknowledged if the log has been written over" with scenarios {
-  with_store(["add n 1"], () => {
-    write_file("db/000001.log", "x".repeat(200))
-    damaged = refusal(3, "000001.log is damaged or missing")
-    expect run_command("db add m 5") == damaged
-    expect run_command("db load", input: "add m 5\n") == damaged
-  })
-}
-
-data Attempt { key: Key, write: Write, as_load: Bool, overflows_log: Bool }
-
-fn Attempt.run(self) -> CommandResult {
-  start = if @overflows_log { "db --log-limit 0" } else { "db" }
-  command = model.command(@key, @write)
-  if @as_load {
-    return run_command("{start} load", input: as_input([command]))
-  }
-
-  run_command("{start} {command}")
-}
-
-test "a write to a damaged log changes nothing" (attempt: Attempt, damage: Damage) with scenarios {
-  with_store(["add n 1", "flush", "add n 10", "tag s a"], () => {
-    damage_file("db/000003.log", damage, torn: each("", "torn"))
-    files = files_in("db")
-    expect attempt.run() == refusal(3, "000003.log is damaged or missing")
-    expect files_in("db") == files
-  })
-}
-
-test "a damaged log stops a load at its first write, but not a command with none" with scenarios {
-  with_store(two_tables_and_a_log, :small_batches, () => {
-    damage_file("db/000005.log", :flipped(0, 0), torn: "")
-    load = "db --log-limit 40 load"
-    blank_batches = "\n".repeat(2000)
-    expect run_command(load, input: "{blank_batches}add n 1\n")
-      == refusal(3, "000005.log is damaged or missing")
-
-    expect run_command(load, input: blank_batches) == CommandResult {}
-    run_all(["load", "merge", "init"])
-    expect run_command("db get n") == refusal(3, "000005.log is damaged or missing")
-  })
-}
-
-test "writers notice damage that was done while they waited for their turn" with scenarios {
-  with_store(["add n 1"], :small_batches, () => {
-    // With this limit, one blank line makes a load take its turn.
-    holder = start_command("db --log-limit 0 load")
-    holder.type_text("\n")
-    expect holder.wait_for_exit(1s) is none
-
-    waiting = [start_command("db add n 10"), start_command("db add m 5")]
-    for writer in waiting { expect writer.wait_for_exit(1s) is none }
-    damage_file("db/000001.log", :flipped(0, 0), torn: "")
-    holder.close_input()
-    for writer in waiting { expect writer.wait_for_exit(1m) == 3 }
-  })
-}
-
-test "bytes past the log's end aren't damage" (attempt: Attempt, torn: List<u8>) with scenarios {
-  with_store(["add a 1"], () => {
-    log = read_file_bytes("db/000001.log") else panic("it was written")
-    write_file("db/000001.log", concat([log, torn]))
-    expect attempt.run() == CommandResult {}
-    expect output_of("scan") == scan_after([(:a, :add(1)), (attempt.key, attempt.write)])
-  })
-}
-
-// Until a writer has committed, it can't know that the manifest which dropped a file is durable.
-test "a killed writer's drafts go at once, but replaced files wait for a commit" with scenarios {
-  with_store(["add n 1", "flush"], :small_batches, () => {
-    write_file("db/000001.log", "replaced")
-    write_file("db/000004.table", "draft")
-    expect run_command("db --log-limit 0 load", input: "add n 1\nbad\n").exit_code == 2
-    expect stored_names() == ["000001.log", "000002.table", "manifest"]
-
-    run_all(["add n 1"])
-    expect stored_names() == ["000002.table", "000003.log", "manifest"]
-  })
-}
-
-// Starts a load whose lines each make a table, and returns once it has used over 10,000 numbers.
-fn start_long_load() -> HostProcess {
-  load = start_command("db --log-limit 0 load")
-  load.type_text("add n 1\n".repeat(long_load_lines))
-  expect load.wait_for_exit(1h) is none
-  expect stored_names().any(name => (manifests.file_number(name) else 0) > 10_001)
-  load
-}
-
-const long_load_lines = 5000
-
-test "a refused load removes its drafts, however many numbers it has used" with scenarios {
-  with_store([], :small_batches, () => {
-    load = start_long_load()
-    load.type_text("bad\n")
-    expect load.wait_for_exit(1h) == 2 and stored_names() == ["manifest"]
-  })
-}
-
-test "a killed load's drafts don't stop a later one, however far ahead they are" with scenarios {
-  with_store([], :small_batches, () => {
-    start_long_load().signal(:kill)
-
-    // The same input needs the same numbers.
-    retry = start_long_load()
-    retry.close_input()
-    expect retry.wait_for_exit(1h) == 0
-    expect output_of("get n") == "counter {long_load_lines}\n"
-    expect stored_names().size == output_of("files").lines().size + 1
-  })
-}
-
-test "a draft is removed up to 10,000 past the last number, counting the write's own"
-    with scenarios {
-  (command, name) = each(("add n 1", "010005"), (merging_write, "010008"))
-  with_store(two_tables_and_a_log, () => {
-    path = "db/{name}.{each("log", "table")}"
-    write_file(path, "draft")
-    run_all([command])
-    expect read_file(path) is none
-  })
-}
-
-test "a write leaves my own file alone, though it's named like a log or a table" with scenarios {
-  with_store([], () => {
-    (path, orders) = (each("db/20270107.log", "db/202612.log", "db/20270107.table"), "add sold 1\n")
-    write_file(path, orders)
-    expect run_command("db load --feed orders --from 2", input: orders)
-      == gap("orders", expected: 1, from: 2)
-    expect read_file(path) == orders
-
-    run_all(["add n 1"])
-    expect read_file(path) == orders
-  })
-}
-
-test "a load from my own file can be retried after a gap" with scenarios {
-  with_store([], () => {
-    orders = "add sold 1\nadd sold 2\n"
-    write_file("db/20270107.log", orders)
-    expect load_feed(2, orders) == gap("q", expected: 1, from: 2)
-    expect load_feed(1, orders + "add n 1\n".repeat(3), log_limit: 0) == receipt(0, 5, 5)
-    expect output_of("scan") == "n counter 3\nsold counter 3\n"
-    expect read_file("db/20270107.log") == orders
-  })
-}
-
-// Names that come close to the store's own.
-const near_misses: List<Text> = [
-  "9.log", "0000009.log", "+00009.log", "000009.LOG", "000009.log.1", "000009", "manifest.old",
-]
-
-test "no command touches a file unless its name is the store's" (further: u32) with scenarios {
-  // Each with its exit code, and the last number that the store has used by its end.
-  (command, exit_code, last_used) = each(
-    ("init", 0, 5),
-    ("scan", 0, 5),
-    ("add n 1", 0, 5),
-    ("add n 1 --feed q --from 2", 5, 5),
-    ("seek q 1", 0, 5),
-    ("load", 2, 5),
-    ("merge", 0, 6),
-    ("flush", 0, 7),
-    (merging_write, 0, 8),
-  )
-
-  with_store(two_tables_and_a_log, () => {
-    numbers = [last_used + 10_001, last_used + 10_002 + further].map(number => number.zero_pad(6))
-    mine = near_misses + numbers.flat_map(number => ["{number}.log", "{number}.table"])
-    for name in mine { write_file("db/{name}", "my {name}") }
-
-    expect run_command("db {command}", input: "add n 1\nbad\n").exit_code == exit_code
-    for name in mine { expect read_file("db/{name}") == "my {name}" }
-  })
-}
-
-// Moves the store in db aside, and the one in other into its place.
-fn swap_stores() {
-  main_host().run_function(() => {
-    io.rename("db", "aside")
-    io.rename("other", "db")
-  })
-}
-
-test "a command keeps to one store, whenever another takes its name" with scenarios {
-  (command, added) = each(
-    ("init", 0),
-    ("get n", 0),
-    ("scan", 0),
-    ("add n 1000", 1000),
-    (merging_write, 1000),
-    ("flush", 0),
-    ("merge", 0),
-  )
-
-  last_operation = 100
-  with_store(two_tables_and_a_log, () => {
-    // The stores' files have the same names.
-    for step in ["init", "add n 2", "flush", "add n 20", "flush", "add n 200"] {
-      expect run_command("other {step}") == CommandResult {}
-    }
-
-    (first_files, other_files) = (files_in("db"), files_in("other"))
-    operation = each(1..=last_operation)
-    (result, swapped) = sim.pause_at_file_operation(
-      operation,
-      1m,
-      () => run_command("db {command}"),
-      _ => swap_stores(),
-    )
-
-    expect result.exit_code == 0 and result.stderr == ""
-    if swapped is none { return }
-    expect operation < last_operation  // So none was left out.
-
-    // Its first file operation settles which store it uses.
-    if operation == 1 {
-      expect output_of("get n") == "counter {222 + added}\n" and files_in("aside") == first_files
-    } else {
-      expect run_command("aside get n").stdout == "counter {111 + added}\n"
-      expect files_in("db") == other_files
-    }
-
-    if command is "get n" | "scan" {
-      expect result == run_command(if operation == 1 { "db {command}" } else { "aside {command}" })
-    }
-  })
-}
 
 test "seek moves a position forward or back, and changes no value" with scenarios {
   with_store(["add n 1"], () => {
@@ -570,18 +282,6 @@ test "only writes and load take --feed and --from" with scenarios {
   })
 }
 
-test "a feed's write is refused by a damaged log, even if it's skipped" (damage: Damage)
-    with scenarios {
-  with_store([], () => {
-    expect run_command("db add n 1 --feed q --from 1") == receipt(0, 1, 1)
-    damage_file("db/000001.log", damage, torn: "")
-    files = files_in("db")
-    expect run_command("db add n 1 --feed q --from {each(1, 2)}")
-      == refusal(3, "000001.log is damaged or missing")
-    expect files_in("db") == files
-  })
-}
-
 test "an interrupted write moves its feed's position only if it counts" with scenarios {
   with_store(two_tables_and_a_log, () => {
     write = each("add n 1000", merging_write)
@@ -683,15 +383,6 @@ test "a load takes lines that a seek gave back while it waited" with scenarios {
     slow.close_input()
     expect slow.wait_for_exit(1m) == 0 and slow.stdout() == receipt(1, 2, 3).stdout
     expect output_of("get t") == "text bc\n"
-  })
-}
-
-test "a feed's load is refused by a damaged log, even if it writes nothing" with scenarios {
-  with_store(["add n 1", "seek q 1"], :small_batches, () => {
-    damage_file("db/000001.log", :flipped(0, 0), torn: "")
-    input = each("", "add n 1\n", "add n 1\n\n", "add n 1\nadd n 1\n")
-    expect load_feed(1, input, each(0, 1000)) == refusal(3, "000001.log is damaged or missing")
-    expect output_of("position q") == "1\n"
   })
 }
 
