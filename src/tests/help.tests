@@ -109,6 +109,7 @@ test "help that's asked for in place of a command is printed, with exit code 0" 
     ("--help", "[options] DIR COMMAND"),
     ("db --help", "[options] DIR COMMAND"),
     ("db -h append", "[options] DIR COMMAND"),
+    ("db -h add n 1", "[options] DIR COMMAND"),
     ("db help", "[options] DIR COMMAND"),
     ("db help append", "DIR append [options] KEY TEXT"),
     ("db help append -h", "DIR append [options] KEY TEXT"),

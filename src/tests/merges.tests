@@ -1,11 +1,12 @@
 // Flushes and merges, whether they're asked for or set off by a write.
 import random
 import server/scenarios {
-  check_all_or_nothing, check_concurrent, read_file_bytes, remove_file, run_command, write_file,
+  CommandResult, check_all_or_nothing, check_concurrent, read_file_bytes, remove_file, run_command,
+  write_file,
 }
 import ../main {
-  expect_reads_to_match, load_into_both, merging_write, output_of, refusal, run_all, stored_names,
-  three_tables, two_tables_and_a_log, with_store, write_to_both,
+  as_input, expect_reads_to_match, load_into_both, merging_write, output_of, refusal, run_all,
+  stored_names, three_tables, two_tables_and_a_log, with_store, write_to_both,
 }
 import ../model { Key, Model, Write }
 
@@ -66,6 +67,44 @@ test "a merge joins deducts, but keeps an add between them in its place" with sc
     expect output_of("chain n")
       == "table 2: put counter 3\ntable 8: deduct 5\ntable 8: add 100\ntable 8: deduct 3\n"
     expect output_of("get n") == "counter 97\n"
+  })
+}
+
+test "a merge keeps updates apart if their sum is too large, or their kinds differ" with scenarios {
+  loads = [
+    as_input([
+      "put n counter 9223372036854775807",
+      "put recent list a b c",
+      "put s tags a b",
+      "put gone text x",
+      `put kept text "no later write touches this"`,
+    ]),
+    as_input(["add n 9223372036854775807", "push recent 2 d", "untag s a", "delete gone"]),
+    as_input(["add n 2", "append n x", "push recent 10 e", "tag s c"]),
+  ]
+
+  with_store([], () => {
+    for input in loads {
+      expect run_command("db load --log-limit 0", input: input) == CommandResult {}
+    }
+
+    run_all(["merge 2"])
+    expect output_of("chain n") == as_input([
+      "table 2: put counter 9223372036854775807",
+      "table 8: add 9223372036854775807",
+      "table 8: add 2",
+      "table 8: append x",
+    ])
+
+    // After `--`, a feed's options are items like any other.
+    run_all(["push recent 10 -- -x --feed q --from 1"])
+    expect output_of("feeds") == ""
+    expect output_of("scan") == as_input([
+      `kept text "no later write touches this"`,
+      "n counter 18446744073709551616",
+      "recent list c d e -x --feed q --from 1",
+      "s tags b c",
+    ])
   })
 }
 
