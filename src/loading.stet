@@ -5,26 +5,16 @@ import ./chains { Entry }
 import ./feeds { Origin, Receipt, Turn }
 import ./logs
 import ./manifests
+import ./settings { Settings }
 import ./stored
 import ./syntax { Mistake }
 import ./tables
 import ./tiers
-import ./writers { Settings, Writer }
-
-// Input is folded in memory in batches of this many times the log's limit.
-pub const logs_per_batch = 16
-
-// What a feed's load reads before its turn can't be folded, so a raised limit doesn't add to that.
-const max_unfolded_bytes = 4 << 20
+import ./writers { Writer }
 
 pub data BadLine { number: Size, mistake: Mistake }
 
 type Input { reader: io.Reader, line_number: Size = 0, has_ended: Bool = false }
-
-// Each batch costs a sync, and often a table, however little is in it.
-fn batch_size(settings: Settings) -> Int {
-  max(logs_per_batch * settings.log_limit, settings.min_batch_bytes)
-}
 
 pub fn load(folder: Path, settings: Settings, take reader: io.Reader) {
   claim succeeds == (manifests.commit returned _)
@@ -39,13 +29,12 @@ pub fn load(folder: Path, settings: Settings, take reader: io.Reader) {
   claim never uses tables.Table.open except [Writer.merge_from]
   claim never uses logs.read except [Writer.flush_with]
 
-  batch_bytes = batch_size(settings)
   var input = Input { reader }
 
   // Read before taking the lock, so that a short but slow input doesn't hold up other writers.
-  var first = input.read_batch(batch_bytes)
+  var first = input.read_batch(settings.batch_bytes())
   writers.change(folder, settings, (edit writer) => {
-    input.write_all(edit writer, replace(edit first, Batch.of([])), batch_bytes)
+    input.write_all(edit writer, replace(edit first, Batch.of([])), settings.batch_bytes())
   })
 }
 
@@ -82,20 +71,15 @@ pub fn load_from_feed(
   claim never uses tables.Table.open except [Writer.merge_from]
   claim never uses logs.read except [Writer.flush_with]
 
-  plain_batch_bytes = batch_size(settings)
   var input = Input { reader }
 
   // This too reads before taking the lock. But until then it can't tell which lines to skip, so it
   // leaves them in the reader. A file isn't slow, so it needs none of that.
-  if input.reader.size() is none {
-    _ = input.reader.fill(min(plain_batch_bytes, max_unfolded_bytes) + 1)
-  }
+  if input.reader.size() is none { _ = input.reader.fill(settings.feed_read_ahead_bytes() + 1) }
 
-  // The reader keeps that memory, so the batches make do with less.
-  batch_bytes = plain_batch_bytes / 2
   writers.change(folder, settings, (edit writer) => {
     turn = Turn.begin(origin, writer.manifest)
-    input.write_after(edit writer, turn.lines_to_skip(), batch_bytes)
+    input.write_after(edit writer, turn.lines_to_skip(), settings.feed_batch_bytes())
     turn.finish(edit writer, line_count: input.line_number)
   })
 }

@@ -8,13 +8,14 @@ import ./help
 import ./loading { BadLine }
 import ./logs
 import ./manifests { Damaged, LineNumber, NoStore, Position, Uncertain }
+import ./settings { Settings, default_log_limit }
 import ./snapshots { Snapshot }
 import ./stored
 import ./syntax { Mistake }
 import ./tables
 import ./tiers
 import ./words
-import ./writers { MergeWidth, Settings }
+import ./writers
 
 // Whatever a manifest adds to the one before it is on the disk before it's committed.
 claim before manifests.commit(_, manifest) {
@@ -92,8 +93,6 @@ claim never uses files except [
   tables.Builder.add,
   tables.Builder.finish,
 ]
-
-const default_log_limit = 262_144
 
 // Keeps counters, texts, tag sets and lists, and updates them without reading them.
 data Options {
@@ -334,13 +333,12 @@ fn report_usage(stop: cli.Error) -> u8 {
   Exit.bad_request.code
 }
 
-fn main() -> u8 {
-  run_command_line(merge_width: 64, min_batch_bytes: loading.logs_per_batch * default_log_limit)
-}
+fn main() -> u8 { run_command_line(Settings {}) }
 
-fn run_command_line(merge_width: MergeWidth, min_batch_bytes: Size) -> u8 {
+// The command line gives the log's limit, and `defaults` the other settings.
+fn run_command_line(defaults: Settings) -> u8 {
   options = cli.read<Options>("foldstore", prints_help: false) catch e { return report_usage(e) }
-  settings = Settings { log_limit: options.log_limit, merge_width, min_batch_bytes }
+  settings = Settings { ..defaults, log_limit: options.log_limit }
   exit = run(options.folder.path(), settings, options.origin(), options.command) catch failure {
     return match failure {
       Mistake(mistake) => report(:bad_request, mistake.message)

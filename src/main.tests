@@ -15,9 +15,9 @@ pub type Program =
   // A round of a merge takes only three tables.
   | narrow_merges
 
-fn small_batch_main() -> u8 { run_command_line(merge_width: 64, min_batch_bytes: 0) }
+fn small_batch_main() -> u8 { run_command_line(Settings { min_batch_bytes: 0 }) }
 
-fn narrow_merge_main() -> u8 { run_command_line(merge_width: 3, min_batch_bytes: 4 << 20) }
+fn narrow_merge_main() -> u8 { run_command_line(Settings { merge_width: 3 }) }
 
 // Runs a scene on a machine that has no store yet.
 pub fn with_machine(program: Program = :real, scene: fn()) {

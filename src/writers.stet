@@ -12,22 +12,14 @@ import ./logs
 import ./manifests { LogExtent, Manifest, Position, TableInfo }
 import ./meaning { State }
 import ./merges { Merger, Source }
+import ./settings { Settings }
 import ./stored { Files }
 import ./tables { Table }
 import ./tiers
 
-// A merge of more tables than this is done in rounds, so that it doesn't run out of open files.
-pub type MergeWidth = Int where it >= 2
-
 // A killed writer's drafts are looked for this far past the last number that has been used. A file
 // that's further on may be a user's, such as 20270107.log.
 const draft_reach = 10_000
-
-pub data Settings {
-  log_limit: Size,  // A write that would make the log larger than this goes to a table with it.
-  merge_width: MergeWidth,
-  min_batch_bytes: Size,  // A load's batches don't shrink with the log's limit past this.
-}
 
 // A change in progress. Nobody else sees any of it until `manifest` is committed.
 pub type Writer {
