@@ -32,9 +32,9 @@ pub fn load(folder: Path, settings: Settings, take reader: io.Reader) {
   var input = Input { reader }
 
   // Read before taking the lock, so that a short but slow input doesn't hold up other writers.
-  var first = input.read_batch(settings.batch_bytes())
+  var first: Batch? = input.read_batch(settings.batch_bytes())
   writers.change(folder, settings, (edit writer) => {
-    input.write_all(edit writer, replace(edit first, Batch.of([])), settings.batch_bytes())
+    input.write_batches(edit writer, already_read: first.take(), settings.batch_bytes())
   })
 }
 
@@ -79,29 +79,10 @@ pub fn load_from_feed(
 
   writers.change(folder, settings, (edit writer) => {
     turn = Turn.begin(origin, writer.manifest)
-    input.write_after(edit writer, turn.lines_to_skip(), settings.feed_batch_bytes())
+    input.skip_lines(turn.lines_to_skip())
+    input.write_batches(edit writer, already_read: none, settings.feed_batch_bytes())
     turn.finish(edit writer, line_count: input.line_number)
   })
-}
-
-// Skips this many lines, and writes the rest of the input.
-fn Input.write_after(edit self, edit writer: Writer, count: Int, batch_bytes: Int) {
-  require count >= 0, not @has_ended
-  claim if succeeds {
-    stored.is_change(old writer.manifest, writer.manifest, parsed_entries_after(count))
-  }
-
-  claim if succeeds { syntax.parse_line never failed and has_used_all_input() }
-  claim if succeeds {
-    writer.manifest.tables.size <= max(old writer.manifest.tables.size, tiers.max_tables)
-  }
-
-  claim if succeeds {
-    @line_number == old @line_number + syntax.parse_line.calls.size
-  }
-
-  @skip_lines(count)
-  @write_rest(edit writer, batch_bytes)
 }
 
 // Skips this many lines, or all if there are fewer. It still refuses a bad one.
@@ -128,30 +109,19 @@ fn Input.skip_lines(edit self, count: Int) {
   }
 }
 
-// Writes the batch that has been read already, and then the rest of the input.
-fn Input.write_all(edit self, edit writer: Writer, take first: Batch, batch_bytes: Int) {
+// Writes the batch that has been read already, if there is one, and then the rest of the input.
+fn Input.write_batches(
+  edit self,
+  edit writer: Writer,
+  take already_read: Batch?,
+  batch_bytes: Int,
+) {
   claim if succeeds {
-    stored.is_change(old writer.manifest, writer.manifest, old first.added + parsed_entries())
-  }
-
-  claim if succeeds {
-    syntax.parse_line never failed and (old @has_ended or has_used_all_input())
-  }
-
-  claim if succeeds {
-    writer.manifest.tables.size <= max(old writer.manifest.tables.size, tiers.max_tables)
-  }
-
-  spec added = first.added
-  writer.write(first)
-  spec after_first = writer.manifest
-  @write_rest(edit writer, batch_bytes)
-  proof stored.more_entries_follow(old writer.manifest, after_first, added, parsed_entries())
-}
-
-fn Input.write_rest(edit self, edit writer: Writer, batch_bytes: Int) {
-  claim if succeeds {
-    stored.is_change(old writer.manifest, writer.manifest, parsed_entries())
+    stored.is_change(
+      old writer.manifest,
+      writer.manifest,
+      added_to(old already_read) + parsed_entries(),
+    )
   }
 
   claim if succeeds {
@@ -168,20 +138,26 @@ fn Input.write_rest(edit self, edit writer: Writer, batch_bytes: Int) {
 
   claim if old @has_ended { syntax.parse_line.calls.size == 0 }
 
+  spec first = added_to(already_read)
+  if take already_read is some(batch) { writer.write(batch) }
   while not @has_ended {
-    invariant stored.is_change(old writer.manifest, writer.manifest, parsed_entries())
+    invariant stored.is_change(old writer.manifest, writer.manifest, first + parsed_entries())
     invariant writer.manifest.tables.size <= max(old writer.manifest.tables.size, tiers.max_tables)
     invariant syntax.parse_line never failed
     invariant @line_number == old @line_number + syntax.parse_line.calls.size
     invariant not @has_ended or old @has_ended or has_used_all_input()
     invariant if old @has_ended { @has_ended and syntax.parse_line.calls.size == 0 }
 
-    spec earlier = parsed_entries()
+    spec earlier = first + parsed_entries()
     batch = @read_batch(batch_bytes)
-    prove identical(parsed_entries(), earlier + batch.added)
+    prove identical(first + parsed_entries(), earlier + batch.added)
     proof stored.more_entries_follow(old writer.manifest, writer.manifest, earlier, batch.added)
     writer.write(batch)
   }
+}
+
+spec fn added_to(batch: Batch?) -> [Entry] {
+  if batch is some(known) { known.added } else { [] }
 }
 
 // Reads lines until it has more than this many bytes, or the input ends.
@@ -241,20 +217,11 @@ spec fn has_used_all_input() -> Bool {
 }
 
 // The entries of the lines that have been parsed so far.
-spec fn parsed_entries() -> [Entry] {
-  syntax.parse_line.calls.flat_map(call => if call.result is some(some(entry)) {
-    [entry]
-  } else {
-    []
-  })
-}
+spec fn parsed_entries() -> [Entry] { parsed_entries_after(0) }
 
 // The same, without the first `count` lines.
 spec fn parsed_entries_after(count: Int) -> [Entry] {
   calls = syntax.parse_line.calls
-  calls[count.clamp(0, calls.size)..].flat_map(call => if call.result is some(some(entry)) {
-    [entry]
-  } else {
-    []
-  })
+  later = if count <= 0 { calls } else { calls[min(count, calls.size)..] }
+  later.flat_map(call => if call.result is some(some(entry)) { [entry] } else { [] })
 }
