@@ -1,92 +1,30 @@
-// Bulk input: any number of writes, one on each line, made as one change.
+// A load's input: any number of writes, one on each line, which are read and written in batches.
 import io
 import ./batches { Batch }
 import ./chains { Entry }
-import ./feeds { Origin, Receipt, Turn }
-import ./logs
-import ./manifests
-import ./settings { Settings }
 import ./stored
 import ./syntax { Mistake }
-import ./tables
 import ./tiers
 import ./writers { Writer }
 
 pub data BadLine { number: Size, mistake: Mistake }
 
-type Input { reader: io.Reader, line_number: Size = 0, has_ended: Bool = false }
-
-pub fn load(folder: Path, settings: Settings, take reader: io.Reader) {
-  claim succeeds == (manifests.commit returned _)
-
-  // It commits the entry of each line that it parsed, once and in order, however they're batched.
-  claim before manifests.commit(_, manifest) { stored.is_loaded_plus(manifest, parsed_entries()) }
-
-  // It doesn't commit before the input has ended, or after a bad line.
-  claim before manifests.commit(_, _) { has_used_all_input() and syntax.parse_line never failed }
-
-  // Like a single write, it looks up no key.
-  claim never uses tables.Table.open except [Writer.merge_from]
-  claim never uses logs.read except [Writer.flush_with]
-
-  var input = Input { reader }
-
-  // Read before taking the lock, so that a short but slow input doesn't hold up other writers.
-  var first: Batch? = input.read_batch(settings.batch_bytes())
-  writers.change(folder, settings, (edit writer) => {
-    input.write_batches(edit writer, already_read: first.take(), settings.batch_bytes())
-  })
+pub type Input {
+  reader: io.Reader,
+  pub readonly line_number: Size = 0,
+  pub readonly has_ended: Bool = false,
 }
 
-pub fn load_from_feed(
-  folder: Path,
-  settings: Settings,
-  origin: Origin,
-  take reader: io.Reader,
-) -> Receipt {
-  claim succeeds == (manifests.commit returned _)
+pub fn Input.new(take reader: io.Reader) -> Input { Input { reader } }
 
-  // It commits the lines after the feed's position, once and in order, with none left out before
-  // them. The position moves to the last of those.
-  claim before manifests.commit(_, manifest) {
-    last manifests.load returned loaded and {
-      position = loaded.position(origin.feed)
-      last_line = origin.first_line + syntax.parse_line.calls.size - 1
-      origin.first_line <= position + 1
-        and stored.is_loaded_moved(
-          manifest,
-          parsed_entries_after(position + 1 - origin.first_line),
-          origin.feed,
-          max(position, last_line),
-        )
-    }
-  }
-
-  // Even if it takes nothing, the log is undamaged, and it reports the position that it committed.
-  claim before manifests.commit(_, _) { stored.is_loaded_log_intact() }
-  claim if succeeds { stored.is_committed_at(origin.feed, result.position) }
-
-  // The rest is as for a plain load, even for the lines that it skips.
-  claim before manifests.commit(_, _) { has_used_all_input() and syntax.parse_line never failed }
-  claim never uses tables.Table.open except [Writer.merge_from]
-  claim never uses logs.read except [Writer.flush_with]
-
-  var input = Input { reader }
-
-  // This too reads before taking the lock. But until then it can't tell which lines to skip, so it
-  // leaves them in the reader. A file isn't slow, so it needs none of that.
-  if input.reader.size() is none { _ = input.reader.fill(settings.feed_read_ahead_bytes() + 1) }
-
-  writers.change(folder, settings, (edit writer) => {
-    turn = Turn.begin(origin, writer.manifest)
-    input.skip_lines(turn.lines_to_skip())
-    input.write_batches(edit writer, already_read: none, settings.feed_batch_bytes())
-    turn.finish(edit writer, line_count: input.line_number)
-  })
+// Waits until it holds more than this many bytes, or the input ends. A file isn't slow, so it needs
+// none of that.
+pub fn Input.read_ahead(edit self, byte_count: Int) {
+  if @reader.size() is none { _ = @reader.fill(byte_count + 1) }
 }
 
 // Skips this many lines, or all if there are fewer. It still refuses a bad one.
-fn Input.skip_lines(edit self, count: Int) {
+pub fn Input.skip_lines(edit self, count: Int) {
   require count >= 0
   claim if succeeds {
     @line_number == old @line_number + syntax.parse_line.calls.size
@@ -110,7 +48,7 @@ fn Input.skip_lines(edit self, count: Int) {
 }
 
 // Writes the batch that has been read already, if there is one, and then the rest of the input.
-fn Input.write_batches(
+pub fn Input.write_batches(
   edit self,
   edit writer: Writer,
   take already_read: Batch?,
@@ -161,7 +99,7 @@ spec fn added_to(batch: Batch?) -> [Entry] {
 }
 
 // Reads lines until it has more than this many bytes, or the input ends.
-fn Input.read_batch(edit self, batch_bytes: Int) -> Batch {
+pub fn Input.read_batch(edit self, batch_bytes: Int) -> Batch {
   claim if succeeds {
     identical(result.added, parsed_entries()) and syntax.parse_line never failed
   }
@@ -212,15 +150,15 @@ fn Input.wait_for_line(edit self) -> Bool {
 }
 
 // The reader was asked for more, and had not even one byte left.
-spec fn has_used_all_input() -> Bool {
+pub spec fn has_used_all_input() -> Bool {
   any io.Reader.fill(_, wanted) returned left { wanted > 0 and left == 0 }
 }
 
 // The entries of the lines that have been parsed so far.
-spec fn parsed_entries() -> [Entry] { parsed_entries_after(0) }
+pub spec fn parsed_entries() -> [Entry] { parsed_entries_after(0) }
 
 // The same, without the first `count` lines.
-spec fn parsed_entries_after(count: Int) -> [Entry] {
+pub spec fn parsed_entries_after(count: Int) -> [Entry] {
   calls = syntax.parse_line.calls
   later = if count <= 0 { calls } else { calls[min(count, calls.size)..] }
   later.flat_map(call => if call.result is some(some(entry)) { [entry] } else { [] })

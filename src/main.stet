@@ -2,8 +2,8 @@
 import cli
 import io
 import system
-import ./batches { Batch }
-import ./feeds { Gap, Origin, PastLastNumber, Receipt, Turn }
+import ./changes { TableCount }
+import ./feeds { Gap, Origin, PastLastNumber, Receipt }
 import ./help
 import ./loading { BadLine }
 import ./logs
@@ -151,7 +151,6 @@ fn Command.can_have_feed(self) -> Bool {
 }
 
 type OneOrMore = List<Text> where it.size > 0
-type TableCount = Int where it >= 1, "has to be at least 1"
 
 table Exit    | code: u8 {
   success     | 0
@@ -180,12 +179,12 @@ fn run(folder: Path, settings: Settings, origin: Origin?, command: Command) -> E
     }
     :scan(prefix) => print_values(folder, exact_text(prefix else ""))
     :chain(key) => print_chain(folder, exact_text(key))
-    :flush => flush(folder, settings)
-    :merge(newest) => merge(folder, settings, newest else Int.max_value())
+    :flush => changes.flush(folder, settings)
+    :merge(newest) => changes.merge(folder, settings, newest else Int.max_value())
     :files => print_files(folder)
     :position(name) => print_position(folder, exact_text(name))
     :feeds => print_feeds(folder)
-    :seek(name, position) => seek(folder, settings, exact_text(name), position)
+    :seek(name, position) => changes.seek(folder, settings, exact_text(name), position)
   }
 
   :success
@@ -197,88 +196,20 @@ fn exact_text(argument: Str) -> Text {
 }
 
 fn write(folder: Path, settings: Settings, origin: Origin?, arguments: [Text]) {
+  operation = arguments.map(argument => exact_text(argument))
   if origin is some(known) {
-    print_receipt(write_from_feed(folder, settings, known, arguments))
+    print_receipt(changes.write_from_feed(folder, settings, known, operation))
   } else {
-    write_plain(folder, settings, arguments)
+    changes.write_plain(folder, settings, operation)
   }
-}
-
-fn write_plain(folder: Path, settings: Settings, arguments: [Text]) {
-  claim succeeds == (manifests.commit returned _)
-  claim before manifests.commit(_, manifest) {
-    last syntax.parse_operation returned parsed and stored.is_loaded_plus(manifest, [parsed])
-  }
-
-  // It doesn't look up its key. It only opens a table to merge, or decodes the log to flush.
-  claim never uses tables.Table.open except [writers.Writer.merge_from]
-  claim never uses logs.read except [writers.Writer.flush_with]
-
-  entry = syntax.parse_operation(arguments.map(argument => exact_text(argument)))
-  writers.change(folder, settings, (edit writer) => writer.write(Batch.of([entry])))
-}
-
-fn write_from_feed(folder: Path, settings: Settings, origin: Origin, arguments: [Text]) -> Receipt {
-  claim succeeds == (manifests.commit returned _)
-
-  // It counts only if it's the feed's next line, and then the position is that line.
-  claim before manifests.commit(_, manifest) {
-    last syntax.parse_operation returned parsed and last manifests.load returned loaded and {
-      position = loaded.position(origin.feed)
-      if origin.first_line == position + 1 {
-        stored.is_loaded_moved(manifest, [parsed], origin.feed, origin.first_line)
-      } else {
-        origin.first_line <= position
-          and stored.is_loaded_moved(manifest, [], origin.feed, position)
-      }
-    }
-  }
-
-  // Even if it takes nothing, the log is undamaged, and it reports the position that it committed.
-  claim before manifests.commit(_, _) { stored.is_loaded_log_intact() }
-  claim if succeeds { stored.is_committed_at(origin.feed, result.position) }
-
-  // Like a plain write, it doesn't look up its key.
-  claim never uses tables.Table.open except [writers.Writer.merge_from]
-  claim never uses logs.read except [writers.Writer.flush_with]
-
-  entry = syntax.parse_operation(arguments.map(argument => exact_text(argument)))
-  writers.change(folder, settings, (edit writer) => {
-    turn = Turn.begin(origin, writer.manifest)
-    if turn.lines_to_skip() == 0 { writer.write(Batch.of([entry])) }
-    turn.finish(edit writer, line_count: 1)
-  })
 }
 
 fn load(folder: Path, settings: Settings, origin: Origin?) {
   if origin is some(known) {
-    print_receipt(loading.load_from_feed(folder, settings, known, io.stdin()))
+    print_receipt(changes.load_from_feed(folder, settings, known, io.stdin()))
   } else {
-    loading.load(folder, settings, io.stdin())
+    changes.load_plain(folder, settings, io.stdin())
   }
-}
-
-fn flush(folder: Path, settings: Settings) {
-  claim succeeds == (manifests.commit returned _)
-  claim before manifests.commit(_, manifest) { stored.is_loaded_plus(manifest, []) }
-
-  writers.change(folder, settings, (edit writer) => writer.flush())
-}
-
-fn merge(folder: Path, settings: Settings, count: TableCount) {
-  claim succeeds == (manifests.commit returned _)
-  claim before manifests.commit(_, manifest) { stored.is_loaded_plus(manifest, []) }
-
-  writers.change(folder, settings, (edit writer) => writer.merge_newest(count))
-}
-
-fn seek(folder: Path, settings: Settings, feed: Str, position: Position) {
-  claim succeeds == (manifests.commit returned _)
-  claim before manifests.commit(_, manifest) {
-    stored.is_loaded_moved(manifest, [], feed, position)
-  }
-
-  writers.change(folder, settings, (edit writer) => writer.set_position(feed, position))
 }
 
 fn print_values(folder: Path, prefix: Str) {
