@@ -3,18 +3,18 @@ import cli
 import io
 import system
 import ./changes { TableCount }
-import ./feeds { Gap, Origin, PastLastNumber, Receipt }
+import ./feeds { Gap, Origin, PastLastNumber }
 import ./help
 import ./loading { BadLine }
 import ./logs
 import ./manifests { Damaged, LineNumber, NoStore, Position, Uncertain }
+import ./printing
 import ./settings { Settings, default_log_limit }
 import ./snapshots { Snapshot }
 import ./stored
 import ./syntax { Mistake }
 import ./tables
 import ./tiers
-import ./words
 import ./writers
 
 // Whatever a manifest adds to the one before it is on the disk before it's committed.
@@ -175,15 +175,15 @@ fn run(folder: Path, settings: Settings, origin: Origin?, command: Command) -> E
     :load => load(folder, settings, origin)
     :get(key) => {
       value = Snapshot.open(folder).get(exact_text(key)) else return :no_value
-      Console.print(syntax.show_value(value))
+      printing.print_value(value)
     }
-    :scan(prefix) => print_values(folder, exact_text(prefix else ""))
-    :chain(key) => print_chain(folder, exact_text(key))
+    :scan(prefix) => printing.print_values(folder, exact_text(prefix else ""))
+    :chain(key) => printing.print_chain(folder, exact_text(key))
     :flush => changes.flush(folder, settings)
     :merge(newest) => changes.merge(folder, settings, newest else Int.max_value())
-    :files => print_files(folder)
-    :position(name) => print_position(folder, exact_text(name))
-    :feeds => print_feeds(folder)
+    :files => printing.print_files(folder)
+    :position(name) => printing.print_position(folder, exact_text(name))
+    :feeds => printing.print_feeds(folder)
     :seek(name, position) => changes.seek(folder, settings, exact_text(name), position)
   }
 
@@ -198,7 +198,7 @@ fn exact_text(argument: Str) -> Text {
 fn write(folder: Path, settings: Settings, origin: Origin?, arguments: [Text]) {
   operation = arguments.map(argument => exact_text(argument))
   if origin is some(known) {
-    print_receipt(changes.write_from_feed(folder, settings, known, operation))
+    printing.print_receipt(changes.write_from_feed(folder, settings, known, operation))
   } else {
     changes.write_plain(folder, settings, operation)
   }
@@ -206,47 +206,9 @@ fn write(folder: Path, settings: Settings, origin: Origin?, arguments: [Text]) {
 
 fn load(folder: Path, settings: Settings, origin: Origin?) {
   if origin is some(known) {
-    print_receipt(changes.load_from_feed(folder, settings, known, io.stdin()))
+    printing.print_receipt(changes.load_from_feed(folder, settings, known, io.stdin()))
   } else {
     changes.load_plain(folder, settings, io.stdin())
-  }
-}
-
-fn print_values(folder: Path, prefix: Str) {
-  Snapshot.open(folder).scan(prefix, (key, value) => {
-    Console.print("{words.quote(key)} {syntax.show_value(value)}")
-  })
-}
-
-fn print_chain(folder: Path, key: Str) {
-  for layer in Snapshot.open(folder).layers(key) {
-    file = if layer.table_number is some(number) { "table {number}" } else { "log" }
-    for operation in syntax.show_chain(layer.chain) { Console.print("{file}: {operation}") }
-  }
-}
-
-fn print_files(folder: Path) {
-  manifest = manifests.load(manifests.open_to_read(folder))
-  for info in manifest.tables {
-    keys = info.key_count.with_noun("key", "keys")
-    Console.print("table {info.number}: {keys}, {info.size().with_noun("byte", "bytes")}")
-  }
-
-  Console.print("log {manifest.log.number}: {manifest.log.size.with_noun("byte", "bytes")}")
-}
-
-fn print_receipt(receipt: Receipt) {
-  Console.print("skipped {receipt.skipped}, took {receipt.taken}, position {receipt.position}")
-}
-
-fn print_position(folder: Path, feed: Str) {
-  Console.print("{manifests.load(manifests.open_to_read(folder)).position(feed)}")
-}
-
-fn print_feeds(folder: Path) {
-  manifest = manifests.load(manifests.open_to_read(folder))
-  for feed in manifest.positions.keys().sorted() {
-    Console.print("{words.quote(feed)} {manifest.position(feed)}")
   }
 }
 

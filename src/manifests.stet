@@ -128,6 +128,9 @@ pub fn load(folder: io.Folder) -> Manifest {
   decode(saved) else fail Damaged { name: manifest_name }
 }
 
+// For a command that reads nothing but the manifest.
+pub fn load_at(path: Path) -> Manifest { load(open_to_read(path)) }
+
 // The caller has to hold the folder's lock, and to have synced the files that the manifest names.
 pub fn commit(folder: io.Folder, manifest: Manifest) {
   // Only a whole draft of this manifest is renamed into place, and that rename is durable.

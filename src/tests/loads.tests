@@ -159,8 +159,7 @@ test "a load's work on the disk doesn't grow with its lines" (limit: SmallLimit,
     expect result.exit_code == 0 and overran is none
 
     expect output_of("scan") == scan_after([(Key.a, Write.add(1))] + writes)
-    expect main_host().run_function(() => manifests.load(manifests.open_to_read("db"))).log.size
-      <= limit
+    expect main_host().run_function(() => manifests.load_at("db")).log.size <= limit
   })
 }
 
