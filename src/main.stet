@@ -1,15 +1,16 @@
 // foldstore DIR COMMAND ...
 import cli
 import io
-import system
-import ./changes { TableCount }
+import ./changes
+import ./command_line { Command, Options, exact_text }
+import ./exits { Exit, report }
 import ./feeds { Gap, Origin, PastLastNumber }
 import ./help
 import ./loading { BadLine }
 import ./logs
-import ./manifests { Damaged, LineNumber, NoStore, Position, Uncertain }
+import ./manifests { Damaged, NoStore, Uncertain }
 import ./printing
-import ./settings { Settings, default_log_limit }
+import ./settings { Settings }
 import ./snapshots { Snapshot }
 import ./stored
 import ./syntax { Mistake }
@@ -94,73 +95,6 @@ claim never uses files except [
   tables.Builder.finish,
 ]
 
-// Keeps counters, texts, tag sets and lists, and updates them without reading them.
-data Options {
-  folder: cli.File,
-  log_limit: u32 = default_log_limit,  // flush the log when it would grow past this size
-  feed: cli.AnyText?,  // the feed that a write or a load comes from, so that a retry is safe
-  from: LineNumber?,  // the number that its first line has in that feed
-  command: Command,
-}
-  where (feed is none) == (from is none), "--feed and --from go together",
-    feed is none or command.can_have_feed(), "--feed and --from are only for writes and load"
-
-Options is cli.Cli {
-  folder as "DIR"
-  log_limit as "--log-limit BYTES"
-  feed as "--feed NAME"
-  from as "--from N"
-  command as "COMMAND"
-}
-
-fn Options.origin(self) -> Origin? {
-  Origin { feed: exact_text((try @feed).text()), first_line: try @from }
-}
-
-type Command =
-  | init  // make an empty store
-  | add(key: Text, amount: Text)  // add to a counter
-  | deduct(key: Text, amount: Text)  // lower a counter, but stop at zero
-  | append(key: Text, text: Text)  // add to the end of a text
-  | tag(key: Text, tags: OneOrMore)  // add tags to a set
-  | untag(key: Text, tags: OneOrMore)  // remove tags from a set
-  | push(key: Text, limit: Text, items: OneOrMore)  // add to a list, and keep its last LIMIT items
-  | put(key: Text, kind: Text, contents: List<Text>)  // set a whole counter, text, tags or list
-  | delete(key: Text)  // remove a key
-  | load  // do the writes on standard input, one on each line, all or none
-  | get(key: Text)  // print a key's value
-  | scan(prefix: Text?)  // print the keys that start with PREFIX, or all, with their values
-  | chain(key: Text)  // print the operations that a read of a key gathers, oldest first
-  | flush  // move the log into a new table
-  | merge(newest: TableCount?)  // merge that many of the newest tables into one, or all of them
-  | files  // list the store's files, oldest first
-  | position(name: Text)  // print the number of the last line that was taken from a feed
-  | feeds  // print each feed whose position is above 0, with that position
-  | seek(name: Text, position: Position)  // set a feed's position, and change no value
-
-fn Command.can_have_feed(self) -> Bool {
-  self is :add(..)
-    | :deduct(..)
-    | :append(..)
-    | :tag(..)
-    | :untag(..)
-    | :push(..)
-    | :put(..)
-    | :delete(..)
-    | :load
-}
-
-type OneOrMore = List<Text> where it.size > 0
-
-table Exit    | code: u8 {
-  success     | 0
-  no_value    | 1
-  bad_request | 2
-  failed      | 3
-  uncertain   | 4
-  gap         | 5
-}
-
 fn run(folder: Path, settings: Settings, origin: Origin?, command: Command) -> Exit {
   match command {
     :init => manifests.create(folder)
@@ -190,11 +124,6 @@ fn run(folder: Path, settings: Settings, origin: Origin?, command: Command) -> E
   :success
 }
 
-// Arguments come with some bytes escaped, which wouldn't match the same key in bulk input.
-fn exact_text(argument: Str) -> Text {
-  system.raw_name_bytes(argument).into_text() else fail Mistake.not_utf8
-}
-
 fn write(folder: Path, settings: Settings, origin: Origin?, arguments: [Text]) {
   operation = arguments.map(argument => exact_text(argument))
   if origin is some(known) {
@@ -210,10 +139,6 @@ fn load(folder: Path, settings: Settings, origin: Origin?) {
   } else {
     changes.load_plain(folder, settings, io.stdin())
   }
-}
-
-fn report(exit: Exit, message: Str) -> u8 {
-  io.report(exit.code, "foldstore: {system.unquoted_line(message)}")
 }
 
 // A script mustn't take a command's help for its success, or for its output.
