@@ -7,6 +7,9 @@ import ./manifests { LineNumber, Position }
 import ./settings { default_log_limit }
 import ./syntax { Mistake }
 
+// If you add or change an option, here or on a command, see that `role_after` in src/help.stet
+// still knows what follows it. A test in src/tests/help.tests lists the options, to remind you.
+
 // Keeps counters, texts, tag sets and lists, and updates them without reading them.
 pub data Options {
   folder: cli.File,

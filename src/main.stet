@@ -141,21 +141,14 @@ fn load(folder: Path, settings: Settings, origin: Origin?) {
   }
 }
 
-// A script mustn't take a command's help for its success, or for its output.
-fn report_usage(stop: cli.Error) -> u8 {
-  if not help.is_flag_after_command(stop, Env.args().map(argument => "{argument}")) {
-    return cli.report(stop)
-  }
-
-  for line in stop.help { Log.line(line) }
-  Exit.bad_request.code
-}
-
 fn main() -> u8 { run_command_line(Settings {}) }
 
 // The command line gives the log's limit, and `defaults` the other settings.
 fn run_command_line(defaults: Settings) -> u8 {
-  options = cli.read<Options>("foldstore", prints_help: false) catch e { return report_usage(e) }
+  options = cli.read<Options>("foldstore", prints_help: false) catch e {
+    return help.report_usage(e)
+  }
+
   settings = Settings { ..defaults, log_limit: options.log_limit }
   exit = run(options.folder.path(), settings, options.origin(), options.command) catch failure {
     return match failure {

@@ -53,6 +53,15 @@ const every_command: List<Text> = [
   "files", "position q", "feeds", "seek q 1",
 ]
 
+// If this fails, teach `role_after` in src/help.stet the new option, and then list it here.
+test "the only options are those that src/help.stet knows how to pass over" with scenarios {
+  with_machine(() => {
+    lines = output_of("help {each(every_command).cut(' ').0}").lines().map(line => copy line.trim())
+    options = lines.filter(line => line.starts_with("-")).map(line => copy line.cut_text("  ").0)
+    expect options == ["--log-limit BYTES", "--feed NAME", "--from N", "-h, --help"]
+  })
+}
+
 test "a help flag anywhere after a command's name refuses it, with its help" with scenarios {
   parts = each(every_command).split(' ').map(part => copy part)
   flag = each("-h", "--help")
