@@ -1,19 +1,18 @@
 // foldstore DIR COMMAND ...
+//
+// This file has the rules that every command keeps. Stet only takes a rule about the whole program
+// in the file that has `main`.
 import cli
 import io
-import ./changes
-import ./command_line { Command, Options, exact_text }
-import ./exits { Exit, report }
-import ./feeds { Gap, Origin, PastLastNumber }
+import ./command_line { Options }
+import ./commands
+import ./exits
 import ./help
-import ./loading { BadLine }
 import ./logs
-import ./manifests { Damaged, NoStore, Uncertain }
-import ./printing
+import ./manifests { NoStore }
 import ./settings { Settings }
-import ./snapshots { Snapshot }
 import ./stored
-import ./syntax { Mistake }
+import ./syntax
 import ./tables
 import ./tiers
 import ./writers
@@ -95,52 +94,6 @@ claim never uses files except [
   tables.Builder.finish,
 ]
 
-fn run(folder: Path, settings: Settings, origin: Origin?, command: Command) -> Exit {
-  match command {
-    :init => manifests.create(folder)
-    :add(key, amount) => write(folder, settings, origin, ["add", key, amount])
-    :deduct(key, amount) => write(folder, settings, origin, ["deduct", key, amount])
-    :append(key, text) => write(folder, settings, origin, ["append", key, text])
-    :tag(key, tags) => write(folder, settings, origin, ["tag", key] + tags)
-    :untag(key, tags) => write(folder, settings, origin, ["untag", key] + tags)
-    :push(key, limit, items) => write(folder, settings, origin, ["push", key, limit] + items)
-    :put(key, kind, contents) => write(folder, settings, origin, ["put", key, kind] + contents)
-    :delete(key) => write(folder, settings, origin, ["delete", key])
-    :load => load(folder, settings, origin)
-    :get(key) => {
-      value = Snapshot.open(folder).get(exact_text(key)) else return :no_value
-      printing.print_value(value)
-    }
-    :scan(prefix) => printing.print_values(folder, exact_text(prefix else ""))
-    :chain(key) => printing.print_chain(folder, exact_text(key))
-    :flush => changes.flush(folder, settings)
-    :merge(newest) => changes.merge(folder, settings, newest else Int.max_value())
-    :files => printing.print_files(folder)
-    :position(name) => printing.print_position(folder, exact_text(name))
-    :feeds => printing.print_feeds(folder)
-    :seek(name, position) => changes.seek(folder, settings, exact_text(name), position)
-  }
-
-  :success
-}
-
-fn write(folder: Path, settings: Settings, origin: Origin?, arguments: [Text]) {
-  operation = arguments.map(argument => exact_text(argument))
-  if origin is some(known) {
-    printing.print_receipt(changes.write_from_feed(folder, settings, known, operation))
-  } else {
-    changes.write_plain(folder, settings, operation)
-  }
-}
-
-fn load(folder: Path, settings: Settings, origin: Origin?) {
-  if origin is some(known) {
-    printing.print_receipt(changes.load_from_feed(folder, settings, known, io.stdin()))
-  } else {
-    changes.load_plain(folder, settings, io.stdin())
-  }
-}
-
 fn main() -> u8 { run_command_line(Settings {}) }
 
 // The command line gives the log's limit, and `defaults` the other settings.
@@ -150,22 +103,7 @@ fn run_command_line(defaults: Settings) -> u8 {
   }
 
   settings = Settings { ..defaults, log_limit: options.log_limit }
-  exit = run(options.folder.path(), settings, options.origin(), options.command) catch failure {
-    return match failure {
-      Mistake(mistake) => report(:bad_request, mistake.message)
-      BadLine(bad) => report(:bad_request, "line {bad.number}: {bad.mistake.message}")
-      PastLastNumber(past) => report(
-        :bad_request,
-        "line {past.line}: its number in the feed would pass {Int.max_value()}",
-      )
-      Gap(gap) => report(:gap, gap.message())
-      NoStore(_) => report(:bad_request, "there's no store in {options.folder.text()}")
-      Damaged(damage) => report(:failed, "{damage.name} is damaged or missing")
-      io.Error(error) => report(:failed, error.unquoted())
-      Uncertain(doubt) =>
-        report(:uncertain, "the change may or may not have been saved: {doubt.cause.unquoted()}")
-    }
-  }
-
-  exit.code
+  exits.code_of(options.folder.text(), () => {
+    commands.run(options.folder.path(), settings, options.origin(), options.command)
+  })
 }
