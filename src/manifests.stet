@@ -6,7 +6,7 @@ import crc
 import io
 
 const manifest_name = "manifest"
-const draft_name = "manifest.new"
+const staged_name = "manifest.new"  // A manifest is written here, and then renamed into place.
 
 pub data Manifest {
   // Once a manifest has named a file, its number is never used again.
@@ -133,7 +133,7 @@ pub fn load_at(path: Path) -> Manifest { load(open_to_read(path)) }
 
 // The caller has to hold the folder's lock, and to have synced the files that the manifest names.
 pub fn commit(folder: io.Folder, manifest: Manifest) {
-  // Only a whole draft of this manifest is renamed into place, and that rename is durable.
+  // Only a whole copy of this manifest is renamed into place, and that rename is durable.
   claim before io.Folder.rename(_, from, to, durable) {
     durable and to == manifest_name and any io.Folder.stage(_, _, saved, at) returned _ {
       at == from and saved == encode(manifest)
@@ -145,9 +145,9 @@ pub fn commit(folder: io.Folder, manifest: Manifest) {
   // Any other failure comes before the rename, so it has changed nothing.
   claim if fails io.Error(_) { io.Folder.rename never called }
 
-  folder.remove(draft_name, durable: false)
-  folder.stage(manifest_name, encode(manifest), at: draft_name, durable: false)
-  folder.rename(draft_name, manifest_name) catch cause { fail Uncertain { cause } }
+  folder.remove(staged_name, durable: false)
+  folder.stage(manifest_name, encode(manifest), at: staged_name, durable: false)
+  folder.rename(staged_name, manifest_name) catch cause { fail Uncertain { cause } }
 }
 
 // Makes an empty store, unless the folder has one already.
@@ -164,7 +164,7 @@ pub fn create(path: Path) {
   _lock = folder.lock()
   manifest = load(folder) catch NoStore(_) {
     // These could be someone else's files, or those of a store that has lost its manifest.
-    if folder.list_names().any(name => name != draft_name) { fail io.error(path, :not_empty) }
+    if folder.list_names().any(name => name != staged_name) { fail io.error(path, :not_empty) }
     Manifest {}
   }
 

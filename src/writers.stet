@@ -3,6 +3,8 @@
 // A change only adds: it makes new files, or writes past the log's committed end. Then it commits a
 // manifest, which switches from the old files to the new ones in one rename. So wherever it's
 // killed, each operation is in exactly one of the files that count.
+//
+// A *draft* is a log or a table that a change has made, and no committed manifest has named.
 part proofs/writers
 
 import io
@@ -19,6 +21,10 @@ import ./tiers
 
 // A killed writer's drafts are looked for this far past the last number that has been used. A file
 // that's further on may be a user's, such as 20270107.log.
+//
+// The drafts that are left there never stop a later writer by having a name that it needs. A writer
+// removes those within reach when it starts, and again after each merge. It can't make much more
+// than `tiers.max_tables` tables without a merge, so it never catches up with one.
 const draft_reach = 10_000
 
 // A change in progress. Nobody else sees any of it until `manifest` is committed.
@@ -50,40 +56,50 @@ pub fn change<T: Owned, E>(
 
   // Older files have to wait for our own commit. The last writer may have been killed before its
   // manifest was durable, and then a power cut would bring back the one that names them.
-  writer.remove_unused(committed, from: writer.first_draft)
+  writer.remove_unused_drafts()
   outcome = work(edit writer) catch failure {
-    writer.tidy(committed, from: committed.next_number)
+    writer.remove_unused(keeping: committed, from: writer.first_draft) catch e {
+      warn_of_leftovers(e)
+    }
+
     fail failure
   }
 
   manifests.commit(writer.folder, writer.manifest)
-  writer.tidy(writer.manifest, from: 0)
+  writer.remove_unused(keeping: writer.manifest, from: 0) catch e { warn_of_leftovers(e) }
   outcome
 }
 
-// This can't change how a write ends. A failure after a commit would invite a second increment.
-fn Writer.tidy(self, manifest: Manifest, from: Size) {
-  @remove_unused(manifest, from) catch e {
-    Log.line("foldstore: couldn't remove unused files, so the next write will: {e}")
-  }
+// Clearing up after a change can't alter how it ends. A failure after a commit would invite a
+// second increment.
+fn warn_of_leftovers(cause: io.Error) {
+  Log.line("foldstore: couldn't remove unused files, so the next write will: {cause}")
 }
 
-// Removes the store's files that the manifest doesn't name, from this number as far as the reach.
-fn Writer.remove_unused(self, manifest: Manifest, from: Size) {
+// Removes the drafts that this change doesn't need, whether they're its own or a killed writer's.
+fn Writer.remove_unused_drafts(self) { @remove_unused(keeping: @manifest, from: @first_draft) }
+
+// Removes the logs and tables that `keeping` doesn't name, from this number as far as the reach.
+//
+// `keeping` is the writer's own manifest unless the change has failed. Then it's the committed one,
+// but the reach still goes by the writer's, which has counted all the drafts that have to go.
+fn Writer.remove_unused(self, keeping: Manifest, from: Size) {
   claim before Writer.remove_file(_, name) {
-    manifests.file_number(name) is some(number) and number >= from and not manifest.names(number)
+    manifests.file_number(name) is some(number) and number >= from and not keeping.names(number)
   }
 
   last_used = @manifest.next_number - 1
   for name in @folder.list_names() {
     if manifests.file_number(name) is some(number)
         and from <= number <= last_used + draft_reach
-        and not manifest.names(number) {
+        and not keeping.names(number) {
       @remove_file(name)
     }
   }
 }
 
+// The rules on removing files, in src/main.stet, are about calls of this function. They can't name
+// `io.Folder.remove`, since a commit uses that too, and since they need the writer's count.
 fn Writer.remove_file(self, name: Str) { @folder.remove(name, durable: false) }
 
 pub fn Writer.set_position(edit self, feed: Str, position: Position) {
@@ -202,9 +218,8 @@ fn Writer.merge_from(edit self, first: Size) {
   proof merging_keeps_values(old @manifest, @manifest, first, merged)
 
   // A long change may merge tables that it made itself, and they needn't wait for the commit. This
-  // also clears the drafts that have come within reach. A change can't make much more than
-  // `tiers.max_tables` tables without a merge, so it never catches up with one.
-  @remove_unused(@manifest, from: @first_draft)
+  // also clears a killed writer's drafts as they come within `draft_reach`.
+  @remove_unused_drafts()
 }
 
 // Folds the sources, oldest first, into a new table. Returns none if nothing is left of them.
