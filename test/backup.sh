@@ -2,12 +2,10 @@
 # Follows README.md's recipe for a backup, word for word, wherever the store is and whatever has the
 # backup's name already.
 set -eu
+. "$(dirname "$0")/helpers.sh"
 umask 0
 
-fail() { echo "$*"; exit 1; }
-
-recipe=$(grep -o '`[^`]*flock [^`]*`' "$(dirname "$0")/../README.md" | tr -d '`')
-[ -n "$recipe" ] || fail "README.md has no recipe"
+recipe=$(backup_recipe)
 
 # Each way that db can lead to the store in hidden/real.
 as_folder() { mv hidden/real db; }

@@ -1,25 +1,9 @@
 #!/bin/sh
 # Kills real loads, flushes, merges and single writes, on values of every kind.
 set -eu
-export LC_ALL=C
+. "$(dirname "$0")/helpers.sh"
 
 keys=3000
-fail() { echo "$*"; exit 1; }
-
-# Runs a command on the store, and kills it after that many microseconds. Sets was_killed.
-run_for() {
-  delay=$(printf '%d.%06d' $(($1 / 1000000)) $(($1 % 1000000)))
-  shift
-  code=0
-
-  # Without --foreground, timeout kills itself too, and so doesn't wait for the command to be gone.
-  timeout --foreground --preserve-status --signal=KILL "$delay" "$PROGRAM" db "$@" || code=$?
-  case $code in
-    0) was_killed=false ;;
-    137) was_killed=true ;;
-    *) fail "$* exited with $code" ;;
-  esac
-}
 
 # The writes of one step. The value of each key shows if a step was lost, repeated or half made.
 writes_of() {

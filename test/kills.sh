@@ -1,6 +1,7 @@
 #!/bin/sh
 # Kills real merges partway through, and runs real writers side by side.
 set -eu
+. "$(dirname "$0")/helpers.sh"
 
 store() { "$PROGRAM" db "$@"; }
 
@@ -11,23 +12,17 @@ killed=0
 for round in $(seq 24); do
   store --log-limit 100000000 load < increments
   store flush
-  code=0
-  timeout --signal=KILL "$(printf '0.%03d' $((round * 3)))" "$PROGRAM" db merge $((round % 3 + 2)) \
-    || code=$?
-  case $code in
-    0) ;;
-    137) killed=$((killed + 1)) ;;
-    *) echo "the merge exited with $code"; exit 1 ;;
-  esac
+  run_for $((round * 3000)) merge $((round % 3 + 2))
+  if $was_killed; then killed=$((killed + 1)); fi
 
   right=$(store scan | grep -c " counter $round\$" || true)
-  [ "$right" = 50000 ] || { echo "after round $round, only $right counters are right"; exit 1; }
+  [ "$right" = 50000 ] || fail "after round $round, only $right counters are right"
 done
-[ "$killed" -gt 0 ] || { echo "no merge was killed"; exit 1; }
+[ "$killed" -gt 0 ] || fail "no merge was killed"
 
 # The next change clears up after them.
 store merge
-[ "$(ls db | wc -l)" = 2 ] || { echo "files were left behind: $(ls db)"; exit 1; }
+[ "$(ls db | wc -l)" = 2 ] || fail "files were left behind: $(ls db)"
 
 # Four writers flush and merge as they go, while a reader sees the count only ever rise.
 store put shared counter 0
@@ -40,9 +35,9 @@ done
 seen=0
 for _ in $(seq 200); do
   value=$(store get shared)
-  [ "${value#counter }" -ge "$seen" ] || { echo "the count fell from $seen to $value"; exit 1; }
+  [ "${value#counter }" -ge "$seen" ] || fail "the count fell from $seen to $value"
   seen=${value#counter }
 done
 
 for writer in $writers; do wait "$writer"; done
-[ "$(store get shared)" = 'counter 160' ] || { echo "writes were lost: $(store get shared)"; exit 1; }
+[ "$(store get shared)" = 'counter 160' ] || fail "writes were lost: $(store get shared)"

@@ -1,17 +1,7 @@
 #!/bin/sh
 # Runs long feeds and many feeds through the built program, from files and from pipes.
 set -eu
-export LC_ALL=C
-
-fail() { echo "$*"; exit 1; }
-
-# Runs a command on the store in db, and compares what it prints.
-expect() {
-  expected=$1
-  shift
-  actual=$("$PROGRAM" db "$@")
-  [ "$actual" = "$expected" ] || fail "$*: expected '$expected', but got '$actual'"
-}
+. "$(dirname "$0")/helpers.sh"
 
 # Two million lines add 20 to each of 100,000 keys. The retries skip more than a batch holds.
 seq 2000000 | awk '{ print "add key:" $1 % 100000, 1 }' > lines

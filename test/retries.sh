@@ -1,24 +1,24 @@
 #!/bin/sh
 # Kills real loads of a feed and retries them, alone and side by side.
 set -eu
+. "$(dirname "$0")/helpers.sh"
 
-fail() { echo "$*"; exit 1; }
+recipe=$(backup_recipe)
 
-# Sends two lines that add 1 and note the batch, and kills that after so many microseconds.
+# Pipes in two lines that add 1 and note the batch, and kills that after so many microseconds. Prints
+# whether it was killed, since a variable that's set in a pipeline is lost.
 send() {
-  delay=$(printf '%d.%06d' $(($2 / 1000000)) $(($2 % 1000000)))
-  printf 'add count 1\nappend order %s,\n' "$1" \
-    | timeout --foreground --preserve-status --signal=KILL "$delay" \
-      "$PROGRAM" db --log-limit 200 load --feed q --from $((2 * $1 - 1)) > /dev/null
+  printf 'add count 1\nappend order %s,\n' "$1" | {
+    run_for "$2" --log-limit 200 load --feed q --from $((2 * $1 - 1)) > /dev/null
+    echo $was_killed
+  }
 }
 
 # Sends batches in order, and retries each with more time until it succeeds.
 send_all() {
   for batch in $(seq "$1"); do
     microseconds=$((200 + batch * 37 % 2500))
-    until send "$batch" $microseconds; do
-      code=$?
-      [ $code = 137 ] || fail "batch $batch exited with $code"
+    while was_killed=$(send "$batch" $microseconds) || fail "batch $batch failed"; $was_killed; do
       : > killed
       microseconds=$((microseconds * 2))
     done
@@ -48,10 +48,10 @@ for _ in 1 2 3; do
   senders="$senders $!"
 done
 
-for n in $(seq 20); do
-  mkdir -m 700 "backup$n"
-  flock db/. cp -R db/. "backup$n"
-  check "backup$n"
+for _ in $(seq 20); do
+  sh -c "$recipe" || fail "the backup failed"
+  check backup
+  rm -r backup
 done
 
 for sender in $senders; do wait "$sender"; done

@@ -1,9 +1,8 @@
 #!/bin/sh
 # A load of several batches makes no more files with a lower limit on the log than it does by default.
 set -eu
-export LC_ALL=C
+. "$(dirname "$0")/helpers.sh"
 
-fail() { echo "$*"; exit 1; }
 last_number() { "$PROGRAM" db files | sed -n 's/^log \([0-9]*\):.*/\1/p'; }
 
 seq 1000000 | awk '{ print "add k" $1, 1 }' > lines

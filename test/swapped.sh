@@ -1,8 +1,7 @@
 #!/bin/sh
 # Gives a store's name to another store while a load is running, by a move and by a link.
 set -eu
-
-fail() { echo "$*"; exit 1; }
+. "$(dirname "$0")/helpers.sh"
 
 # Adds 11 to the store in db, and runs a command once the load has started on its first table.
 load_around() {
