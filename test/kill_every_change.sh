@@ -1,5 +1,5 @@
 #!/bin/sh
-# Kills real loads, flushes, merges and single writes, on values of every kind.
+# Kills each kind of change (loads, flushes, merges and single writes), on values of every kind.
 set -eu
 . "$(dirname "$0")/helpers.sh"
 
