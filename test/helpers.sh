@@ -14,6 +14,14 @@ expect() {
   [ "$actual" = "$expected" ] || fail "$*: expected '$expected', but got '$actual'"
 }
 
+# The same for a long output, which is in the file that the first argument names.
+expect_file() {
+  expected=$1
+  shift
+  "$PROGRAM" db "$@" > actual || fail "$*: exited with $?"
+  cmp actual "$expected" || fail "$*: the output is wrong"
+}
+
 # Runs a command that has to be refused, with this exit code and a message that has this pattern.
 expect_refusal() {
   expected=$1 pattern=$2
