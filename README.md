@@ -1,13 +1,34 @@
 # foldstore
 
-A sorted-file store for counters, texts, tag sets and lists of limited length. A write appends the
-operation without reading the key. A read gathers the key's operations from newest file to oldest,
-and applies them to the last full value. A merge shortens those chains, even when that value lies in
-a file that it doesn't touch.
+foldstore is a command that keeps counters, texts, tag sets and recent-activity lists in a folder of
+files. It's for values that change too often to be read back before every write.
+
+A write only records its operation, such as "add 5", and doesn't look at the key's value. New
+operations go in a *log*, which is *flushed* into a sorted file, called a *table*, when it's full. A
+read gathers the key's *chain* of operations, from the newest file to the oldest, and applies them to
+the last full value. A *merge* joins tables and shortens those chains, even when that value lies in a
+table that it doesn't touch.
+
+- [Try it](#try-it)
+- [Commands](#commands)
+- [Loading many writes](#loading-many-writes)
+- [Feeds, and retrying safely](#feeds-and-retrying-safely)
+- [Looking after a store](#looking-after-a-store)
+- [Speed and memory](#speed-and-memory)
+- [How it works](#how-it-works)
+- [What's proved, and what's only tested](#whats-proved-and-whats-only-tested)
 
 ## Try it
 
-`stet build -o tmp/foldstore` builds it. With that on your PATH:
+In the project's folder, build the program, put it on your PATH, and go to an empty folder:
+
+```sh
+stet build -o tmp/foldstore
+export PATH="$PWD/tmp:$PATH"
+cd "$(mktemp -d)"
+```
+
+This makes a store in the folder `db`, writes to it singly and in bulk, and reads it back:
 
 ```console
 $ foldstore db init
@@ -20,6 +41,18 @@ $ foldstore db add hits -1
 $ foldstore db push recent 10 e
 $ foldstore db untag labels new
 $ foldstore db flush
+$ foldstore db get hits
+counter 104
+$ foldstore db scan
+hits counter 104
+labels tags "on sale"
+recent list c d e
+```
+
+You don't have to flush or merge, since writes do that as they go. The flushes above only put each
+step in a table of its own, so that you can watch a merge of the newest two shorten a chain:
+
+```console
 $ foldstore db chain recent
 table 2: put list a b c
 table 4: push 2 d
@@ -28,10 +61,8 @@ $ foldstore db merge 2
 $ foldstore db chain recent
 table 2: put list a b c
 table 8: push 3 d e
-$ foldstore db scan
-hits counter 104
-labels tags "on sale"
-recent list c d e
+$ foldstore db get recent
+list c d e
 ```
 
 The merge never saw the list, but it knew that a limit of 10 can't bring back what a limit of 2 had
@@ -39,13 +70,7 @@ dropped.
 
 ## Commands
 
-Each begins with `foldstore DIR`. Put `--` before a key or a text that starts with a dash.
-
-`foldstore --help` lists them, and `foldstore DIR help COMMAND` describes one. After a command's name,
-`-h` or `--help` prints its help on standard error, changes nothing and exits with 2, so that a script
-can't take it for success. After `--`, or as the name given to `--feed`, they're ordinary text. Before a
-command's name, as in `foldstore db -h add n 1`, the flag asks for help and the line isn't a write. So it
-prints the general help, writes nothing and exits with 0.
+Each command begins with `foldstore DIR`, where DIR is the store's folder.
 
 | Command | What it does |
 |-|-|
@@ -67,58 +92,49 @@ prints the general help, writes nothing and exits with 0.
 | `feeds` | Prints `NAME POSITION` for each feed that's past 0, in order |
 | `seek NAME POSITION` | Sets a feed's position, forward or back. It changes no value |
 
-An update to a missing key starts from zero or empty. An update to a value of another kind has no
-effect. In `load` and in output, a word that's empty or has spaces, quotes or line breaks is a JSON
-string.
+### What an update does
 
-In output, that goes for Unicode's spaces and line breaks too, so each key that `scan` prints is one line.
-The line breaks are written as `\u0085`, `\u2028` and `\u2029`. The spaces, which are U+00A0, U+1680,
-U+2000 to U+200A, U+202F, U+205F and U+3000, are written as themselves. `load` splits on none of these.
+An update to a missing key starts from zero or empty. An update to a value of another kind, such as
+`add` on a tag set, succeeds and has no effect.
 
 With `deduct`, 10 less 4 is 6, and 3 less 5 is 0. What it couldn't take is forgotten, and a counter
 that's at or below zero stays as it is. **It doesn't tell you whether there was enough.** Like any
 write, it doesn't look up its key, so it succeeds either way.
 
-Every line of a `load` has to end with LF or CRLF. If the last one doesn't, the program that fed it
-may have died, so the whole load is refused. But input that stops exactly between two lines can't be
-told from a whole one, and is accepted. If that matters, write the input to a file, and load it once
-its program has succeeded.
+### Options, and words that start with a dash
 
-The program that feeds a `load` mustn't itself write to that store. A `load` keeps other writers out
-once it has read 4 MiB (or 16 times the log's limit, if that's more), and a writer never gives up
-waiting, so the two would wait for each other forever.
+`--log-limit BYTES` sets how large the log may grow (see [Speed and memory](#speed-and-memory)).
+`--feed NAME --from N` makes a write safe to retry (see [Feeds](#feeds-and-retrying-safely)).
 
-Readers never wait, and see the store as it was at one moment.
+Put `--` before a key or a text that starts with a dash. **Options have to come before `--`.** After it,
+`--feed` and `--from` are ordinary words. So `push recent 10 --feed q --from 1 -- -x` pushes one item
+from a feed, but `push recent 10 -- -x --feed q --from 1` pushes five items and has no feed.
 
-You don't have to flush or merge. A write that would take the log past 256 KiB (`--log-limit BYTES`)
-flushes it, and merges tables as they pile up. With a lower limit, a `load` takes about as much time and
-memory as it does by default.
+### Help
 
-A write or a `load` checks the log before it adds to it. If the log is damaged, it exits with 3 and
-changes nothing. It reads no table unless it merges, so it may not notice a damaged one. The check
-reads the whole log into memory. That takes about 0.2 ms at the default limit, and 1 ms for each MB
-if you raise it.
+`foldstore --help` lists the commands, and `foldstore DIR help COMMAND` describes one. What `-h` or
+`--help` does depends on where it stands:
+- Before a command's name, it asks for help. So `foldstore db -h add n 1` isn't a write. It prints the
+  general help, changes nothing and exits with 0.
+- After a command's name, it prints that command's help on standard error, changes nothing and exits
+  with 2, so that a script can't take it for success.
+- After `--`, or as the name given to `--feed`, it's ordinary text.
 
-To back up a store that's in use, keep writers out while you copy it:
-`mkdir -m 700 backup && flock db/. cp -R db/. backup`. That makes a separate copy that only you can read,
-even if `db` is a symbolic link. If `backup` already exists, it fails and leaves that alone. If the copying
-fails, remove the unfinished `backup`. Don't use hard links (`cp -al`) for a backup. The two
-copies would share a log, so a write to one could damage the other. Nothing repairs a damaged store,
-so restore it from one.
+### Quoting
 
-A store is kept private by its folder's permissions, as with `chmod 700 db`. Those of its files
-aren't enough, since new tables and logs follow the writer's umask. Only the manifest keeps the
-permissions that it had.
+In `load` and in output, a word that's empty or has spaces, quotes or line breaks is a JSON string.
 
-**Keep your own files out of DIR.** The store takes these names for its own, and a command may remove or
-change such a file even if it's then refused:
-- `manifest` and `manifest.new`.
-- A number and then `.log` or `.table`, such as `000012.log` or `1234567.table`, unless that number is
-  more than 10,000 past the last one that the store has used, counting the write in progress. The number
-  is padded with zeros to six digits, and no further.
+In output, that goes for Unicode's spaces and line breaks too, so each key that `scan` prints is one line.
+The line breaks are written as `\u0085`, `\u2028` and `\u2029`. The spaces, which are U+00A0, U+1680,
+U+2000 to U+200A, U+202F, U+205F and U+3000, are written as themselves. `load` splits on none of these.
 
-Every other file is left alone. But each flush or merge uses up more numbers, as `files` shows, so a
-busy store will in time reach a name like `202612.log`.
+### Running commands at the same time
+
+Readers never wait, and see the store as it was at one moment. Writers take turns, and never give up
+waiting, even for a merge or a long `load`. Waiting writers aren't served in order, so on a busy store
+one may wait much longer than others that came after it.
+
+### Exit codes
 
 | Exit code | Meaning |
 |-|-|
@@ -131,6 +147,23 @@ busy store will in time reach a name like `202612.log`.
 | 101 | The output couldn't be written |
 | 141 | The output's pipe was closed, as by `head` |
 
+## Loading many writes
+
+Each command pays for its own syncs, so use `load` for many writes. It reads them from standard input,
+one on each line, and makes all of them or none. Readers see none of them until the input has ended.
+
+**Every line has to end with LF or CRLF.** If the last one doesn't, the program that sent it may have
+died, so the whole load is refused. But input that stops exactly between two lines can't be told from
+a whole one, and is accepted. If that matters, write the input to a file, and load it once its program
+has succeeded.
+
+**A file mustn't be rewritten while it's being loaded.** The load could take some lines from each
+version, and still succeed.
+
+**The program that sends the input mustn't itself write to that store.** A `load` keeps other writers out
+once it has read 4 MiB (or 16 times the log's limit, if that's more), and a writer never gives up
+waiting, so the two would wait for each other forever.
+
 ## Feeds, and retrying safely
 
 After a kill, you can't tell whether a plain write counted. So say where it comes from. A feed is a
@@ -138,8 +171,9 @@ named source, such as a queue or a file, whose lines are numbered from 1. The st
 position, which is the number of the last line taken.
 
 `load --feed NAME --from N` says that its first line is line N of that feed. Blank lines count too. A
-single write takes the same options, and is one line. Lines up to the position are skipped, and the
-rest are taken, all or none. So a retry may be shorter, be longer or start earlier.
+single write takes the same options, and is one line. Lines up to the position, as it is when the
+writer's turn comes, are skipped. The rest are taken, all or none. So a retry may be shorter, be longer
+or start earlier.
 
 ```console
 $ printf 'add sold 1\nadd sold 2\n' | foldstore db load --feed orders --from 1
@@ -161,23 +195,96 @@ next=$(($(foldstore db position orders) + 1))
 tail -n "+$next" orders.txt | foldstore db load --feed orders --from "$next"
 ```
 
+**After a kill, `position` may report a line that isn't yet safe from a power cut.** A feed's write that
+succeeds vouches for it, even one that skips every line. Both ways of resuming end with such a write.
+Wait for one before you drop lines from their source.
+
 **Skipped lines aren't compared with the originals.** A file that starts afresh needs a new name, or a
-`seek NAME 0`. Otherwise its first lines are taken for old ones, and dropped.
+`seek NAME 0`, which forgets the feed. Otherwise its first lines are taken for old ones, and dropped.
 
 A bad or unfinished line refuses the whole load even if it would be skipped, and its message counts
 from the start of that input. A name is any text that a key may be, but feeds aren't keys. No line's
-number may pass 9223372036854775807. A backup has the positions that go with its values.
+number may pass 9223372036854775807.
 
 A feed's write prints its line after it has committed, so it has counted even if it then exits with
-101 or 141. It refuses a damaged log even if it skips every line.
+101 or 141.
+
+## Looking after a store
+
+### Backups
+
+To back up a store that's in use, keep writers out while you copy it:
+
+```sh
+mkdir -m 700 backup && flock db/. cp -R db/. backup
+```
+
+That makes a separate copy that only you can read, even if `db` is a symbolic link. It has the feeds'
+positions that go with its values. If `backup` already exists, the recipe fails and leaves that alone.
+If the copying fails, remove the unfinished `backup`.
+
+Don't use hard links (`cp -al`) for a backup. The two copies would share a log, so a write to one could
+damage the other.
+
+### Damage
+
+Nothing repairs a damaged store, so restore it from a backup.
+
+A write or a `load` checks the log before it adds to it, and one from a feed does so even if it skips
+every line. If the log is damaged, it exits with 3 and changes nothing. It reads no table unless it
+merges, so it may not notice a damaged one.
+
+### Permissions
+
+A store is kept private by its folder's permissions, as with `chmod 700 db`. Those of its files
+aren't enough, since new tables and logs follow the writer's umask. Only the manifest keeps the
+permissions that it had.
+
+### The store's file names
+
+**Keep your own files out of DIR.** The store takes these names for its own, and a command may remove or
+change such a file even if it's then refused:
+- `manifest` and `manifest.new`.
+- A number and then `.log` or `.table`, such as `000012.log` or `1234567.table`, unless that number is
+  more than 10,000 past the last one that the store has used, counting the write in progress. The number
+  is padded with zeros to six digits, and no further.
+
+Every other file is left alone. But each flush or merge uses up more numbers, as `files` shows, so a
+busy store will in time reach a name like `202612.log`.
+
+### Older versions
+
+A store from before there were feeds opens with none. Once this version has changed a store, those
+earlier versions report its manifest as damaged. Likewise, a version from before `deduct` takes a log or
+a table that has one for damaged.
+
+## Speed and memory
+
+On one core, a `load` did ten million operations on three million keys in about 16 seconds and under
+100 MB. A `get` then took about a millisecond, and a full merge or scan under 2 seconds.
+
+### The log's limit
+
+A write that would take the log past 256 KiB, or past `--log-limit BYTES`, flushes it, and merges tables
+as they pile up. With a lower limit, a `load` takes about as much time and memory as it does by default.
+
+**A raised limit costs memory.** Loading three million keys took about 720 MB with a limit of 16 MiB, and
+90 MB by default. A write's check for damage also reads the whole log into memory. That takes about
+0.2 ms at the default limit, and 1 ms for each MB if you raise it.
+
+### Large values and long chains
+
+A key's whole value has to fit in memory. So does its chain, which grows each time that a key goes from
+`add` to `deduct` or back, until a merge reaches its value. Ten million such changes on one key, over a
+large table, made its `get` take about a second and 1.3 GB. **One key's long chain can slow the reads of
+other keys too.** A `flush` and then a full `merge` turn any chain into one value.
+
+### The cost of feeds
 
 Every command reads all the positions. A thousand feeds with 20-byte names add about 0.1 ms to a `get`,
 and 0.3 ms to a write. A feed's `load` needs no more memory for the lines that it skips. From a pipe, it
-holds its first 4 MiB while it waits for its turn, so it may need about 6 MB more than a plain one.
-
-A store from before there were feeds opens with none. Once this version has changed a store, earlier
-ones report its manifest as damaged. Likewise, a version from before `deduct` takes a log or a table
-that has one for damaged.
+reads its first 4 MiB before it takes its turn, so that a short, slow one holds up no other writer. For
+that it may need about 6 MB more than a plain one.
 
 ## How it works
 
@@ -193,21 +300,20 @@ that has one for damaged.
 - **Feeds** (src/feeds.stet). Positions are in that manifest too, so one rename moves a position along
   with its writes.
 
-Each command pays for its own syncs, so use `load` for many writes. On one core it did ten million
-operations on three million keys in about 16 seconds and under 100 MB. A `get` then took about a
-millisecond, and a full merge or scan under 2 seconds. A key's whole value has to fit in memory.
-
-So does its chain, which grows each time that a key goes from `add` to `deduct` or back, until a merge
-reaches its value. Ten million such changes on one key, over a large table, made its `get` take about
-a second and 1.3 GB. A `flush` and then a full `merge` turn any chain into one value.
+AGENTS.md says where the rest of the code is, and NOTES.md lists the rules that must always hold.
 
 ## What's proved, and what's only tested
+
+The compiler proves that folding, reading, writing and merging give the right values, and that each
+change takes its steps in the right order. The files' formats, the command line, the output and what
+a crash leaves on the disk are only tested. `stet prove --thorough` checks the proofs, and
+`stet test --thorough --scripts` runs the tests.
 
 ### Proved
 The claims compare the code with the plain definitions in src/meaning.stet. They start from operations
 that have been parsed, and stop before anything is printed or an exit code is chosen.
 
-**Folding,** for all inputs:
+**Folding.** These hold for all inputs.
 - A folded chain gives the same result as its operations in order, whatever lies beneath: any value
   of any kind, or none. Folding updates keeps the sum of their adds.
 - Two updates can be combined exactly when they're for the same kind of value. For a counter, they also
@@ -256,31 +362,32 @@ that they were given (`agree` in src/stored.stet).
 - `init` never replaces a manifest with a different one.
 
 ### Only tested
-The proofs stop here:
-- **That tables and logs give back their entries.** Generated entries of every kind are written and
-  read back, and a script tries large stores, keys and values.
-- **Input and output.** That a `load` parses every line of its input just once, what each line or
-  command is taken to mean, which options are refused, and all that's printed, such as a feed's counts.
-  Whole runs are compared with a plain model, and so are inputs that are cut at every byte.
-- **Exit codes.** That 0 means that a change was made, and that 2, 3 and 5 mean that it wasn't.
-- **Files' names.** The rules on removing files go by their numbers. Reading a file's number from its
-  name is only tested. So is that a writer counts no further than the numbers that it uses, and that
-  a killed write's files never stop a later one.
-- **That commands succeed.** The proofs allow any of them to fail, or never to end.
-- **Crashes.** That the order above is enough, so that a kill, a power cut or a failing disk never
+- **Tables and logs give back their entries.** Generated entries of every kind are written and read
+  back, and scripts try large stores, keys and values.
+- **Input is read rightly, and output is printed rightly.** This covers that a `load` parses every line
+  of its input just once, what each line or command is taken to mean, which options are refused, and
+  all that's printed, such as a feed's counts. Whole runs are compared with a plain model, and so are
+  inputs that are cut at every byte.
+- **Exit codes are true.** A code of 0 means that a change was made, and 2, 3 and 5 mean that it wasn't.
+- **A file's name gives its number.** The proved rules on removing files go by those numbers. It's also
+  only tested that a writer counts no further than the numbers that it uses, and that a killed write's
+  files never stop a later one.
+- **Commands succeed.** The proofs allow any of them to fail, or never to end.
+- **The proved order of steps is enough for a crash.** A kill, a power cut or a failing disk never
   doubles an increment or loses an acknowledged write. Simulations try those at each file operation.
   Scripts kill real loads, flushes, merges and single writes, on values of every kind. Both also
   kill and retry a feed's loads, alone and side by side, and check the values against the position.
-- **Commands that run at the same time.** That the lock is held until the commit, and that they act
-  as if they took turns. That each keeps to one store, even if another takes its name.
-- **Damage.** That it's reported, that a writer checks the log after its wait for the lock, and that
-  bytes past the log's committed end aren't taken for damage.
-- **Backups.** A script follows the recipe above, on folders and links.
-- That a store from before there were feeds or `deduct` opens, and that `position` and `feeds` don't
-  wait.
-- That chains do get shorter where their updates can be combined, and that writes leave far fewer than
-  200 tables.
-- That a write leaves the log within its limit, and that a lower limit doesn't slow a `load`.
+- **Commands that run at the same time act as if they took turns.** The lock is held until the commit,
+  and each command keeps to one store, even if another takes its name. `position` and `feeds` don't wait.
+- **Damage is reported.** A writer checks the log after its wait for the lock, and bytes past the log's
+  committed end aren't taken for damage.
+- **The recipe for a backup works.** A script follows it, on folders and links. Another runs the sessions
+  that are shown on this page.
+- **Older stores open.** The tests have one from before there were feeds, and one from before `deduct`.
+- **A store stays compact.** Chains do get shorter where their updates can be combined, and writes leave
+  far fewer than 200 tables. A write leaves the log within its limit, and a lower limit doesn't slow a
+  `load`.
 
 ### Checked as it runs
-The checksum of all that's read, and the order of the keys that are written to a table.
+The program checks the checksum of all that it reads, and the order of the keys that it writes to a
+table.
