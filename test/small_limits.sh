@@ -11,7 +11,8 @@ for feed in '' '--feed q --from 1'; do
   for limit in 262144 4096 0; do
     rm -rf db
     "$PROGRAM" db init
-    timeout 60 "$PROGRAM" db load --log-limit $limit $feed < lines > /dev/null
+    timeout 60 "$PROGRAM" db load --log-limit $limit $feed < lines > /dev/null \
+      || fail "a load with a limit of $limit failed, or timed out"
     "$PROGRAM" db scan | cmp - expected
     [ $limit != 262144 ] || usual=$(last_number)
 
